@@ -1,0 +1,16 @@
+# Notes
+
+## Open questions about the spec
+- **Is a holding one parcel?** The spec uses both words. Here they mean the same, so someone who owns three parcels has three separate allowances, and no limit on their sum.
+- **What is a parcel's allowed error?** The spec gives no figure. It's 0.1% of the surveyed area, unless the command line or the parcel gives another.
+- **How near is a "nearby" grid position?** Within 0.5 m of the surveyed one, unless the command line gives another distance.
+- **What does the team's data look like?** The spec names no format, so the survey is a plain text file, in meters on a flat projection, to the millimeter.
+
+## Rules that must always hold
+1. My parcel's area on the phone differs from its surveyed area by no more than its allowed error, measured with exact integers.
+2. A corner that I share is in one place, for me and for my neighbors, and I keep the same neighbors.
+3. Boundaries never cross, and no land is in two parcels.
+4. A fixed monument never moves, and no other corner moves farther than the team allowed.
+5. The statement gives the areas of the map that the phone really decodes.
+6. Every sound survey gets a map, however tight its allowances.
+7. A damaged map is refused, and never crashes its reader.
