@@ -1,0 +1,178 @@
+// Reads and writes the survey's text format, which README.md describes.
+import ./geometry { Area, Coordinate, Meters, Point }
+import ./plan { Corner, Parcel, Plan, Ring, is_name, ring_area }
+import ./tolerance { Tolerance }
+
+// The plan has just the corners that parcels use, numbered in the order of their first use.
+pub data Survey {
+  plan: Plan,
+  corner_names: List<Text>,
+  tolerances: List<Tolerance?>,  // Each parcel's own, if it has one.
+  unused_corners: Size,
+}
+
+pub data Mistake { line: Int, message: Text }
+
+// What the lines so far have said. Here, corners are in the order of their lines.
+type Reader {
+  line: Int = 0,
+  corners: List<Corner> = [],
+  corner_names: List<Text> = [],
+  corner_by_name: Map<Text, Size> = Map(),
+  parcels: List<Parcel> = [],
+  parcel_names: Set<Text> = Set(),
+  tolerances: List<Tolerance?> = [],
+  last_parcel_area: Area = 0,
+}
+
+pub fn parse(text: Str) -> Survey fails Mistake {
+  var reader = Reader {}
+  for line in text.lines() {
+    reader.line += 1
+    reader.read_line(line.trim())
+  }
+
+  if reader.parcels.is_empty() {
+    fail Mistake { line: max(reader.line, 1), message: "the survey ends without any parcel" }
+  }
+
+  reader.finish()
+}
+
+fn Reader.mistake(self, take message: Text) -> Mistake { Mistake { line: @line, message } }
+
+fn Reader.read_line(edit self, line: Str) fails Mistake {
+  keyword = line.words().first() else return
+  rest = line[keyword.size..].trim()
+  match keyword {
+    "corner" => @read_corner(rest)
+    "parcel" => @read_parcel(rest)
+    "hole" => @read_hole(rest)
+    "allow" => @read_tolerance(rest)
+    _ if keyword.starts_with("#") => {}
+    else => fail @mistake("expected corner, parcel, hole or allow, but found {keyword}")
+  }
+}
+
+fn Reader.read_corner(edit self, text: Str) fails Mistake {
+  words = text.words().list()
+  is_fixed = words.size == 4 and words[3] == "fixed"
+  if words.size != 3 and not is_fixed {
+    fail @mistake("expected corner NAME X Y, with or without fixed after it")
+  }
+
+  name = words[0]
+  if name.has(':') { fail @mistake("a corner's name can't have a colon") }
+  if @corner_by_name.has(name) { fail @mistake("there's already a corner {name}") }
+  at = Point { x: @coordinate(words[1]), y: @coordinate(words[2]) }
+  @corner_by_name[name] = @corners.size
+  @corner_names.push(name)
+  @corners.push(Corner { at, is_fixed })
+}
+
+fn Reader.coordinate(self, word: Str) -> Coordinate fails Mistake {
+  meters = Meters.read(word) else fail @mistake("{word} isn't meters with at most 3 decimals")
+  Coordinate.of(meters.units) else fail @mistake("{word} is beyond a million kilometers")
+}
+
+fn Reader.read_parcel(edit self, text: Str) fails Mistake {
+  (label, some(corners)) = text.cut_last(':') else fail @mistake("expected parcel NAME: CORNERS")
+  name = label.trim()
+  if not is_name(name) {
+    fail @mistake("a parcel needs a name, with no control characters")
+  }
+
+  if not @parcel_names.add(name) { fail @mistake("there's already a parcel {name}") }
+  outline = @ring(corners, is_hole: false)
+  @last_parcel_area = ring_area(@corners, outline)
+  @parcels.push(Parcel { name, rings: [outline] })
+  @tolerances.push(none)
+}
+
+fn Reader.read_hole(edit self, text: Str) fails Mistake {
+  if @parcels.is_empty() { fail @mistake("a hole has to follow its parcel") }
+  hole = @ring(text, is_hole: true)
+  @last_parcel_area += ring_area(@corners, hole)
+  if @last_parcel_area <= 0 { fail @mistake("this hole leaves its parcel no area") }
+  @parcels[@parcels.size - 1].rings.push(hole)
+}
+
+fn Reader.read_tolerance(edit self, text: Str) fails Mistake {
+  last = @tolerances.last() else fail @mistake("an allowance has to follow its parcel")
+  if last is not none { fail @mistake("this parcel already has an allowance") }
+  tolerance = Tolerance.read(text) else fail @mistake("an allowance {Tolerance.misfit}")
+  @tolerances[@tolerances.size - 1] = tolerance
+}
+
+// Reads corners in either direction, and turns the ring so that its parcel is on its left.
+fn Reader.ring(self, text: Str, is_hole: Bool) -> Ring fails Mistake {
+  var ring = Ring()
+  for name in text.words() {
+    ring.push(@corner_by_name.get(name) else fail @mistake("no earlier line gives corner {name}"))
+  }
+
+  // Many mapping programs close a ring by repeating its first corner.
+  if ring.first() == ring.last() { _ = ring.pop() }
+  if ring.size < 3 { fail @mistake("a boundary needs at least three corners") }
+
+  in_order = ring.sorted()
+  for i in 1..in_order.size {
+    if in_order[i] == in_order[i - 1] {
+      fail @mistake("the boundary passes corner {@corner_names[in_order[i]]} twice")
+    }
+  }
+
+  area = ring_area(@corners, ring)
+  if area == 0 {
+    fail @mistake("the boundary encloses no area, or crosses itself")
+  }
+
+  if (area < 0) != is_hole { ring[1..].reverse() }
+  ring
+}
+
+// Renumbers the corners by their first use, which lets a packed map leave those numbers out.
+fn Reader.finish(take self) -> Survey {
+  var parcels = take @parcels, corners = List<Corner>(), corner_names = List<Text>()
+  var new_index: List<Size?> = List.filled(@corners.size, none)
+  for edit parcel in parcels {
+    for edit ring in parcel.rings {
+      for edit corner in ring {
+        index = new_index[corner] else corners.size
+        if index == corners.size {
+          new_index[corner] = index
+          corners.push(@corners[corner])
+          corner_names.push(@corner_names[corner])
+        }
+
+        corner = index
+      }
+    }
+  }
+
+  Survey {
+    unused_corners: @corners.size - corners.size,
+    plan: Plan { corners, parcels },
+    corner_names,
+    tolerances: take @tolerances,
+  }
+}
+
+// Writes a plan as a survey, with the corners numbered from 1.
+pub fn format(plan: Plan) -> Text {
+  var text = ""
+  for index, corner in plan.corners {
+    text.add("corner {index + 1} {Meters.units(corner.at.x)} {Meters.units(corner.at.y)}")
+    text.add(if corner.is_fixed { " fixed\n" } else { "\n" })
+  }
+
+  for parcel in plan.parcels {
+    for index, ring in parcel.rings {
+      if index == 0 { text.add("parcel {parcel.name}:") } else { text.add("hole") }
+      for corner in ring { text.add(" {corner + 1}") }
+      text.add("\n")
+    }
+  }
+
+  text
+}
