@@ -1,0 +1,109 @@
+import ./geometry { max_coordinate }
+import ./survey
+
+const two_fields = """
+  corner a 0 0
+  corner b 10.24 0
+  corner c 10.24 -20.48
+  corner d 0.001 -20.48 fixed
+  corner e 20.48 -5.12
+  corner p 1.024 -1.024
+  corner q 2.048 -1.024
+  corner r 2.048 -2.048
+  parcel Zoë: a b c d
+  hole p q r
+  parcel Zoé: b e c
+  """
+
+fn with_checksum(take bytes: List<u8>) -> List<u8> {
+  bytes.put_le32(crc.crc32(0, bytes))
+  bytes
+}
+
+// Spaces are only there for the reader.
+fn file_of(bits: Str) -> List<u8> {
+  var out = low_bits.Writer.append_to(copy "PCL1".bytes)
+  for bit in bits.replace(" ", "").bytes { out.put(bit - '0', 1) }
+  with_checksum(out.finish())
+}
+
+// The main grid is at level 1, and there's one parcel, "A", with no holes and three corners.
+const header = "100000 01  1 01 10000010  1  1"
+
+// They're all new, at (0, 0), (2, 0) and (0, 2).
+const triangle = "1 1 1 1   1 1 0010 1   1 1 01 0010"
+
+test "the format, worked by hand" {
+  plan = survey.parse("corner a 0 0\ncorner b 0.002 0\ncorner c 0 0.002\nparcel A: a b c").plan
+  expect encode(plan) == file_of(header + triangle)
+  expect decode(file_of(header + triangle)) == plan
+}
+
+test "holes, monuments and names that differ inside a character come back" {
+  plan = survey.parse(two_fields).plan
+  expect decode(encode(plan)) == plan
+}
+
+test "the farthest corners and long names come back" {
+  far = max_coordinate / 1000
+  name = "n".repeat(300)
+  corners = "corner a -{far} -{far}\ncorner b {far} -{far} fixed\ncorner c {far} {far}\n"
+  plan = survey.parse("{corners}parcel {name}1: a b c\nparcel {name}2: a b c").plan
+  expect decode(encode(plan)) == plan
+}
+
+test "any rings come back" (points: List<(Corner, Level)>, walks: List<List<u8>>) {
+  var plan = Plan { corners: [], parcels: [] }
+  for number, walk in walks {
+    var ring = Ring()
+    for step in walk + [0, 255, 7] {
+      index = Int(step) % (plan.corners.size + 1)
+      if index == plan.corners.size {
+        (corner, level) = points.get(index) else (Corner { at: Point { x: index, y: 0 } }, 0)
+        size = 1 << level
+        at = Point { x: corner.at.x / size * size, y: corner.at.y / size * size }
+        plan.corners.push(Corner { ..corner, at })
+      }
+
+      ring.push(index)
+    }
+
+    plan.parcels.push(Parcel { name: "lot {number}", rings: [ring] })
+  }
+
+  expect decode(encode(plan)) == plan
+}
+
+test "a file that's cut short, or has any bit flipped, is refused" {
+  bytes = encode(survey.parse(two_fields).plan)
+  for size in 0..bytes.size { expect decode(bytes[..size]) fails Damage(_) }
+  for bit in 0..8 * bytes.size {
+    var damaged = copy bytes
+    damaged[bit / 8] ^= u8(1) << (bit % 8)
+    expect decode(damaged) fails Damage(_)
+  }
+}
+
+test "malformed contents are refused even with the right checksum" {
+  bits = each(
+    header,  // The ring is missing.
+    header + triangle + "1",  // The padding isn't zero.
+    header + triangle + "00000000",  // There's a byte too many.
+    header + "01 01 01",  // Nothing can be guessed yet.
+    header + "1 1 1 1   001 0010   01",  // Corner 1 doesn't exist yet.
+    header + "1 001 1 1   01 01",  // No grid is two levels finer.
+    header + "1 1 {"0".repeat(41)}1{"0".repeat(40)} 1   01 01",  // The corner is too far out.
+    "111111 1",  // There's no level 63.
+    "100000 01  1 01 01010000  1  1" + triangle,  // The name is a line feed.
+    "100000 01  01 01 10000010  1  1" + triangle,  // There's no earlier name to share a byte with.
+  )
+  expect decode(file_of(bits)) fails Damage.malformed
+}
+
+test "a forged file is refused, or has rings that can be drawn" (position: u16, byte: u8) {
+  var bytes = encode(survey.parse(two_fields).plan)
+  bytes.truncate(bytes.size - 4)
+  bytes[Int(position) % bytes.size] = byte
+  plan = decode(with_checksum(bytes)) catch Damage(_) { return }
+  expect plan.sides().all(side => side.from < plan.corners.size)
+}
