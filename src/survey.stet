@@ -9,7 +9,7 @@ pub data Survey {
   corner_names: List<Text>,
   tolerances: List<Tolerance?>,  // Each parcel's own, if it has one.
   unused_corners: Size,
-}
+} where tolerances.size == plan.parcels.size
 
 pub data Mistake { line: Int, message: Text }
 

@@ -1,0 +1,92 @@
+// Decides whether a decoded plan keeps the promises made about its survey. It uses exact integers,
+// and knows nothing of how the plan was found.
+import ./geometry { Area, Distance }
+import ./layout
+import ./plan { Corner, Plan, parcel_area, true_area }
+import ./survey { Survey }
+import ./tolerance { Tolerance }
+
+pub data Limits {
+  tolerance: Tolerance,  // For the parcels that have none of their own.
+  max_shift: Distance,
+}
+
+// One parcel's line in the statement.
+pub data Account { surveyed: Area, decoded: Area, allowed_error: Area }
+
+pub type Breach = parcels_changed | corner_moved(Size) | area_changed(Size) | unsound(layout.Fault)
+
+pub fn Limits.tolerance_of(self, survey: Survey, parcel: Size) -> Tolerance {
+  survey.tolerances[parcel] else @tolerance
+}
+
+// Returns an account for each parcel.
+pub fn audit(survey: Survey, limits: Limits, decoded: Plan) -> List<Account> fails Breach {
+  claim succeeds == keeps_promises(survey, limits, decoded)
+  claim if succeeds { states_areas(result, survey.plan, decoded) }
+
+  surveyed = survey.plan
+  if decoded.parcels != surveyed.parcels or decoded.corners.size != surveyed.corners.size {
+    fail :parcels_changed
+  }
+
+  for i, corner in surveyed.corners {
+    invariant every k in 0..i { stays_put(surveyed.corners[k], decoded.corners[k], limits) }
+
+    moved = decoded.corners[i]
+    shift = if corner.is_fixed { 0 } else { limits.max_shift }
+    if moved.is_fixed != corner.is_fixed or not moved.at.is_within(shift, corner.at) {
+      fail :corner_moved(i)
+    }
+  }
+
+  var accounts = List<Account>()
+  for i, parcel in surveyed.parcels {
+    invariant accounts.size == i
+    invariant every k in 0..i { keeps_area(survey, limits, decoded, k) }
+    invariant every k in 0..i { is_true_account(accounts[k], surveyed, decoded, k) }
+
+    before = parcel_area(surveyed.corners, parcel)
+    after = parcel_area(decoded.corners, parcel)
+    allowed_error = limits.tolerance_of(survey, i).allowed_error(before)
+    if (after - before).abs() > allowed_error { fail :area_changed(i) }
+    accounts.push(Account { surveyed: before, decoded: after, allowed_error })
+  }
+
+  if layout.find_fault(decoded) is some(fault) { fail :unsound(fault) }
+  accounts
+}
+
+// Every parcel has the same name and lists the same corners as before. Since the layout is sound,
+// parcels touch only along what they both list, and so each has the same neighbors.
+pub spec fn keeps_promises(survey: Survey, limits: Limits, decoded: Plan) -> Bool {
+  corners = survey.plan.corners
+  decoded.parcels == survey.plan.parcels
+    and decoded.corners.size == corners.size
+    and (every i in 0..corners.size { stays_put(corners[i], decoded.corners[i], limits) })
+    and (every i in 0..decoded.parcels.size { keeps_area(survey, limits, decoded, i) })
+    and layout.find_fault(decoded) is none
+}
+
+spec fn stays_put(before: Corner, after: Corner, limits: Limits) -> Bool {
+  dx = after.at.x - before.at.x
+  dy = after.at.y - before.at.y
+  if before.is_fixed { return after == before }
+  not after.is_fixed and dx * dx + dy * dy <= limits.max_shift * limits.max_shift
+}
+
+spec fn keeps_area(survey: Survey, limits: Limits, decoded: Plan, i: Int) -> Bool {
+  before = true_area(survey.plan.corners, survey.plan.parcels[i])
+  after = true_area(decoded.corners, decoded.parcels[i])
+  (survey.tolerances[i] else limits.tolerance).permits(after - before, before)
+}
+
+pub spec fn states_areas(accounts: [Account], surveyed: Plan, decoded: Plan) -> Bool {
+  accounts.size == surveyed.parcels.size
+    and every i in 0..accounts.size { is_true_account(accounts[i], surveyed, decoded, i) }
+}
+
+spec fn is_true_account(account: Account, surveyed: Plan, decoded: Plan, i: Int) -> Bool {
+  account.surveyed == true_area(surveyed.corners, surveyed.parcels[i])
+    and account.decoded == true_area(decoded.corners, decoded.parcels[i])
+}
