@@ -1,0 +1,56 @@
+// Sound surveys for tests.
+import random
+import ./geometry { Meters }
+import ./model
+import ./survey { Survey }
+
+// Returns size by size fields about `spacing` millimeters wide, far from the origin, with a
+// monument at about one corner in twenty.
+pub fn fields(size: Int, spacing: Int, seed: Int) -> Survey {
+  var rng = random.new(seed), text = ""
+  for row in 0..=size {
+    for column in 0..=size {
+      x = Meters.units(500_000_000 + column * spacing + rng.below(spacing * 2 / 5))
+      y = Meters.units(-4_100_000_000 + row * spacing + rng.below(spacing * 2 / 5))
+      text.add("corner {row},{column} {x} {y} {if rng.below(20) == 0 { "fixed" } else { "" }}\n")
+    }
+  }
+
+  for row in 0..size {
+    for column in 0..size {
+      text.add("parcel {row}/{column}: {row},{column} {row},{column + 1} ")
+      text.add("{row + 1},{column + 1} {row + 1},{column}\n")
+    }
+  }
+
+  survey.parse(text) catch _ { panic("these fields are well formed") }
+}
+
+// Returns random parcels and holes on a few corners, in a square that's `span` millimeters wide.
+// Slivers and narrow gaps are common, and so are parcels with their own tolerances.
+pub fn tangle(span: Int, seed: Int) -> Survey {
+  var rng = random.new(seed), text = ""
+  for corner in 0..20 {
+    (x, y) = (Meters.units(rng.below(span) - span / 2), Meters.units(rng.below(span) - span / 2))
+    text.add("corner {corner} {x} {y} {if rng.below(8) == 0 { "fixed" } else { "" }}\n")
+  }
+
+  var found = fields(1, 1000, seed)
+  for attempt in 0..120 {
+    ring = List.filled_by(3 + rng.below(2), _ => "{rng.below(20)}").join(" ")
+    var longer = if rng.below(3) == 0 {
+      "{text}hole {ring}\n"
+    } else {
+      "{text}parcel {attempt}: {ring}\n"
+    }
+
+    if rng.below(4) == 0 {
+      longer.add(["allow 0%\n", "allow 100%\n", "allow 0.001m2\n"][rng.below(3)])
+    }
+
+    read = survey.parse(longer) catch _ { continue }
+    if model.is_sound(read.plan) { (text, found) = (longer, read) }
+  }
+
+  found
+}
