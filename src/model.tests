@@ -15,6 +15,13 @@ fn edges(plan: Plan, parcel: Parcel) -> List<(Point, Point)> {
   })
 }
 
+// Adds up the trapezoids under the edges, in halves of a square millimeter.
+pub fn area(plan: Plan, parcel: Size) -> i128 {
+  var total = i128(0)
+  for (a, b) in edges(plan, plan.parcels[parcel]) { total += i128(a.x - b.x) * (a.y + b.y) }
+  total
+}
+
 fn is_between(p: Point, a: Point, b: Point) -> Bool {
   cross(a, b, p) == 0 and min(a, b) < p < max(a, b)
 }

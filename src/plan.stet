@@ -39,6 +39,10 @@ pub fn next_in(ring: [Size], i: Size) -> Size {
   if i + 1 < ring.size { ring[i + 1] } else { ring[0] }
 }
 
+pub fn previous_in(ring: [Size], i: Size) -> Size {
+  if i > 0 { ring[i - 1] } else { ring[ring.size - 1] }
+}
+
 // Returns the area inside the outline, less that of the holes.
 pub fn parcel_area(corners: [Corner], parcel: Parcel) -> Area {
   claim result == true_area(corners, parcel)
