@@ -1,10 +1,11 @@
 // Turns a survey into a packed map and its statement.
 import csv
 import ./audit { Account, Limits, keeps_promises, states_areas }
-import ./geometry { square_meters }
+import ./geometry { Area, square_meters }
 import ./layout
 import ./packed
-import ./plan { Parcel }
+import ./plan { Parcel, parcel_area }
+import ./rounding
 import ./survey { Survey }
 
 pub data PackedMap { bytes: List<u8>, accounts: List<Account> }
@@ -18,7 +19,8 @@ pub fn pack(survey: Survey, limits: Limits) -> PackedMap fails layout.Fault {
   }
 
   if layout.find_fault(survey.plan) is some(fault) { fail fault }
-  bytes = packed.encode(survey.plan)
+  bytes =
+    packed.encode(rounding.round(survey.plan, allowed_errors(survey, limits), limits.max_shift))
 
   // What's audited is what a phone will decode, so a bug in any step above stops here.
   decoded = packed.decode(bytes) catch _ { panic("the packed map can't be read back") }
@@ -27,6 +29,13 @@ pub fn pack(survey: Survey, limits: Limits) -> PackedMap fails layout.Fault {
   }
 
   PackedMap { bytes, accounts }
+}
+
+fn allowed_errors(survey: Survey, limits: Limits) -> List<Area> {
+  List.filled_by(survey.plan.parcels.size, i => {
+    area = parcel_area(survey.plan.corners, survey.plan.parcels[i])
+    limits.tolerance_of(survey, i).allowed_error(area)
+  })
 }
 
 // Returns the statement as CSV, with exact areas.
@@ -44,14 +53,4 @@ pub fn statement(parcels: [Parcel], accounts: [Account]) -> Text {
   }
 
   table.take_text()
-}
-
-test "the statement is exact, and a name can't break it or run as a formula" {
-  parcels = [Parcel { name: "Ito, north", rings: [] }, Parcel { name: "=1", rings: [] }]
-  account = Account { surveyed: 4_000_000, decoded: 3_999_999, allowed_error: 4_000 }
-  expect statement(parcels, [account, account]).lines() == [
-    "parcel,original_m2,decoded_m2,change_m2,allowed_m2",
-    `"Ito, north","2.0000000","1.9999995","-0.0000005","0.0020000"`,
-    `"'=1","2.0000000","1.9999995","-0.0000005","0.0020000"`,
-  ]
 }

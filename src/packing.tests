@@ -1,0 +1,96 @@
+import ./geometry { Distance, Point, max_coordinate }
+import ./grid { level_of }
+import ./model
+import ./plan { Plan }
+import ./survey { parse }
+import ./tolerance { Tolerance }
+import ./villages
+
+// Packs a survey, checks every promise by the slow model, and returns the decoded plan.
+fn pack_and_check(survey: Survey, tolerance: Tolerance, max_shift: Distance) -> Plan {
+  map = pack(survey, Limits { tolerance, max_shift })
+  decoded = packed.decode(map.bytes)
+  expect decoded.parcels == survey.plan.parcels and model.is_sound(decoded)
+
+  for i, corner in survey.plan.corners {
+    moved = decoded.corners[i]
+    (dx, dy) = (i128(moved.at.x - corner.at.x), i128(moved.at.y - corner.at.y))
+    expect dx * dx + dy * dy <= i128(max_shift) * max_shift
+    if corner.is_fixed { expect moved == corner }
+  }
+
+  for i, account in map.accounts {
+    (before, after) = (model.area(survey.plan, i), model.area(decoded, i))
+    expect account.surveyed == before and account.decoded == after
+    error = (after - before).abs()
+    match survey.tolerances[i] else tolerance {
+      :percent(share) => expect error * 100_000_000 <= before * share.units
+      :square_meters(limit) => expect error <= 2 * i128(limit.units)
+    }
+  }
+
+  decoded
+}
+
+fn mean_level(plan: Plan) -> F64 {
+  levels = plan.corners.filter(corner => not corner.is_fixed).map(corner => level_of(corner.at))
+  F64(levels.sum(level => min(level, 9))) / F64(levels.size)
+}
+
+const tolerances: List<Tolerance> = [
+  :percent(0),
+  :percent(0.000001),
+  :percent(0.01),
+  :percent(1),
+  :percent(100),
+  :square_meters(0.01),
+]
+
+test "every tangle gets a map that keeps the promises" (seed: u32, choice: u8, shift: Distance) {
+  survey = villages.tangle([30, 5000, 300_000, 2 * max_coordinate][seed % 4], seed)
+  for max_shift in [shift, 500] {
+    _ = pack_and_check(survey, tolerances[Int(choice) % tolerances.size], max_shift)
+  }
+}
+
+test "so do fields, at any tolerance" (seed: u32, tolerance: Tolerance, shift: u16) {
+  _ = pack_and_check(villages.fields(4, [10, 1000, 50_000][seed % 3], seed), tolerance, shift)
+}
+
+test "the largest parcel stays in range" {
+  corners = "corner a -1000000000 -1000000000\ncorner b 1000000000 -1000000000\n"
+    + "corner c 1000000000 1000000000\ncorner d -1000000000 1000000000\n"
+  survey = parse("{corners}parcel world: a b c d")
+  for tolerance in tolerances { _ = pack_and_check(survey, tolerance, max_coordinate) }
+}
+
+test "corners that are chosen together can use a grid on which the nearest points fail" {
+  survey = villages.fields(12, 50_000, 1)
+  var nearest = copy survey.plan
+  for edit corner in nearest.corners {
+    if corner.is_fixed { continue }
+    corner.at = Point { x: ((corner.at.x + 64) >> 7) * 128, y: ((corner.at.y + 64) >> 7) * 128 }
+  }
+
+  limits = Limits { tolerance: :percent(0.1), max_shift: 500 }
+  expect audit.audit(survey, limits, nearest) fails :area_changed(_)
+  expect mean_level(pack_and_check(survey, limits.tolerance, limits.max_shift)) > 7.0
+}
+
+test "one parcel that allows no error doesn't make the whole map fine" {
+  var survey = villages.fields(12, 50_000, 2)
+  survey.tolerances[70] = :percent(0)
+  decoded = pack_and_check(survey, :percent(0.1), 500)
+  expect model.area(decoded, 70) == model.area(survey.plan, 70)
+  expect mean_level(decoded) > 6.8
+}
+
+test "the statement is exact, and a name can't break it or run as a formula" {
+  parcels = [Parcel { name: "Ito, north", rings: [] }, Parcel { name: "=1", rings: [] }]
+  account = Account { surveyed: 4_000_000, decoded: 3_999_999, allowed_error: 4_000 }
+  expect statement(parcels, [account, account]).lines() == [
+    "parcel,original_m2,decoded_m2,change_m2,allowed_m2",
+    `"Ito, north","2.0000000","1.9999995","-0.0000005","0.0020000"`,
+    `"'=1","2.0000000","1.9999995","-0.0000005","0.0020000"`,
+  ]
+}

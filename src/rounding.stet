@@ -1,0 +1,169 @@
+// Searches for grid positions that keep every parcel within its allowed error.
+//
+// Each corner starts at the nearest point of a grid that suits its parcels. Then each parcel that's
+// over its allowance takes turns to move its corners, each to the point that's best for all the
+// parcels that meet there. A parcel counts for more with each turn that it needs, so its neighbors
+// come to take on its error, and pass it on to parcels that have room. A parcel that still needs
+// too many turns gets finer grids.
+//
+// The search always ends, because below the finest grid a corner is pinned where it was surveyed,
+// and a parcel whose corners are all pinned has no error. Floats only rank the candidates. Whether
+// a parcel is over is always decided exactly.
+import ./geometry { Area, Distance, Point }
+import ./grid { Level, cheapest_point, max_level }
+import ./ledger { Ledger, Lever }
+import ./plan { Corner, Parcel, Plan, next_in, previous_in }
+import ./reach { reaches }
+
+// These were tuned on generated villages. They affect the map's size and the time, but no promise.
+const turns_per_grid = 24
+const weight_per_turn = 0.3
+const cost_of_being_over = 10.0
+const cost_of_error_within = 0.3
+
+// Where a corner may go. It has no level once it's pinned.
+type Freedom { home: Point, reach: Distance, level: Level? = none }
+
+type Search {
+  parcels: [Parcel],
+  freedoms: List<Freedom>,
+  ledger: Ledger,
+  turns: List<Int>,  // For each parcel, how many it has had since its grids were last refined.
+  levers: List<Lever> = [],  // Those of the corner that's being moved.
+}
+
+// The plan's layout has to be sound.
+pub fn round(plan: Plan, allowed_errors: [Area], max_shift: Distance) -> Plan {
+  reach = reaches(plan, max_shift)
+  var search = Search {
+    parcels: plan.parcels,
+    freedoms: List.filled_by(reach.size, i => Freedom {
+      home: plan.corners[i].at,
+      reach: reach[i],
+    }),
+    ledger: Ledger(plan, allowed_errors),
+    turns: List.filled(plan.parcels.size, 0),
+  }
+
+  coarsest = u64(max_shift).bit_width()
+  for corner in 0..plan.corners.size { search.start(corner, coarsest) }
+  search.balance()
+
+  corners = List.filled_by(plan.corners.size, i => {
+    Corner { ..plan.corners[i], at: search.ledger.positions[i] }
+  })
+
+  Plan { corners, parcels: plan.parcels }
+}
+
+// Starts a corner on a grid where one step changes no parcel by much more than one allowance for
+// each of that parcel's corners. The more corners a parcel has, the more ways their errors can
+// cancel.
+fn Search.start(edit self, corner: Size, coarsest: Level) {
+  Freedom { home, reach, .. } = @freedoms[corner]
+  if reach == 0 { return }
+
+  @ledger.find_levers(corner, edit @levers)
+  var step = F64.infinity()
+  for lever in @levers {
+    corner_count = F64(@parcels[lever.parcel].rings[0].size)
+    step = min(step, corner_count / (lever.per_x.abs() + lever.per_y.abs()))
+  }
+
+  first_level = min(u64(step.to_int_clamped(0, 1 << max_level)).bit_width(), coarsest)
+  for level in reverse 0..=first_level {
+    nearest = cheapest_point(home, reach, level, point => {
+      (dx, dy) = offset(home, point)
+      dx * dx + dy * dy
+    }) else continue
+
+    @ledger.move(corner, nearest)
+    @freedoms[corner].level = level
+    return
+  }
+}
+
+fn offset(from: Point, to: Point) -> (F64, F64) { (F64(to.x - from.x), F64(to.y - from.y)) }
+
+// Works in rounds until no parcel is over. In a round, each corner moves at most once.
+fn Search.balance(edit self) {
+  var waiting = Waiting { parcels: [], is_listed: List.filled(@parcels.size, false) }
+  for parcel in 0..@parcels.size { waiting.add_if_over(parcel, @ledger) }
+
+  var round = 0, last_moved = List.filled(@freedoms.size, 0)
+  while not waiting.parcels.is_empty() {
+    round += 1
+    for parcel in replace(edit waiting.parcels, []) {
+      if @ledger.is_over(parcel) { @count_turn(parcel) }
+      for ring in @parcels[parcel].rings {
+        for corner in ring {
+          if not @ledger.is_over(parcel) { break }
+          if replace(edit last_moved[corner], round) == round { continue }
+          @move_to_best(corner)
+          for lever in @levers { waiting.add_if_over(lever.parcel, @ledger) }
+        }
+      }
+
+      waiting.is_listed[parcel] = false
+      waiting.add_if_over(parcel, @ledger)
+    }
+  }
+}
+
+// The parcels for the next round. One that has yet to finish its turn in this round is still
+// listed.
+type Waiting { parcels: List<Size>, is_listed: List<Bool> }
+
+fn Waiting.add_if_over(edit self, parcel: Size, ledger: Ledger) {
+  if @is_listed[parcel] or not ledger.is_over(parcel) { return }
+  @is_listed[parcel] = true
+  @parcels.push(parcel)
+}
+
+fn Search.count_turn(edit self, parcel: Size) {
+  @turns[parcel] += 1
+  if @turns[parcel] == turns_per_grid {
+    @turns[parcel] = 0
+    @refine(parcel)
+  }
+}
+
+fn Search.move_to_best(edit self, corner: Size) {
+  @ledger.find_levers(corner, edit @levers)
+  Freedom { home, reach, level } = @freedoms[corner]
+  grid = level else return @ledger.move(corner, home)
+  now = @ledger.positions[corner]
+  best = cheapest_point(home, reach, grid, point => {
+    (dx, dy) = offset(now, point)
+    var cost = 0.0
+    for lever in @levers {
+      error = lever.error_after(dx, dy)
+      weight = 1.0 + weight_per_turn * F64(@turns[lever.parcel])
+      over = weight * (cost_of_being_over + error * error - 1.0)
+      cost += if error > 1.0 { over } else { cost_of_error_within * error * error }
+    }
+
+    cost
+  }) else panic("a corner's first grid had a point in reach, so every finer one does")
+
+  @ledger.move(corner, best)
+}
+
+// Halves the grid step of the corners whose steps change this parcel's area the most.
+fn Search.refine(edit self, parcel: Size) {
+  var effects = List<(Size, i128)>()
+  for ring in @parcels[parcel].rings {
+    for i, corner in ring {
+      level = @freedoms[corner].level else continue
+      (previous, next) = (@freedoms[previous_in(ring, i)].home, @freedoms[next_in(ring, i)].home)
+      span = (next.x - previous.x).abs() + (next.y - previous.y).abs()
+      effects.push((corner, i128(span) * (1 << level)))
+    }
+  }
+
+  largest = effects.map(((_, effect)) => effect).max() else return
+  for (corner, effect) in effects {
+    edit level = @freedoms[corner].level
+    if 2 * effect > largest and level is some(coarser) { level = Level.of(coarser - 1) }
+  }
+}
