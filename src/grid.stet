@@ -19,7 +19,7 @@ expect level_of(Point { x: 0, y: 0 }) == max_level
 const candidate_lines = 3
 
 // Returns the cheapest of the grid's points that are near `home` and within reach of it, or none if
-// there are no such points.
+// there's no such point with a finite cost.
 pub inline fn cheapest_point(
   home: Point,
   reach: Distance,

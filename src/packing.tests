@@ -85,6 +85,21 @@ test "one parcel that allows no error doesn't make the whole map fine" {
   expect mean_level(decoded) > 6.8
 }
 
+test "errors are evened out even when the nearest points would do" {
+  // The nearest points make this 10.24 m square, which is 4.4 m2 too much.
+  corners = "corner a 0 0\ncorner b 10 0\ncorner c 10 10.05\ncorner d 0 10.05\n"
+  survey = parse("{corners}parcel yard: a b c d")
+  decoded = pack_and_check(survey, :percent(10), 500)
+  expect mean_level(decoded) == 9.0
+  expect (model.area(decoded, 0) - model.area(survey.plan, 0)).abs() < 2_000_000
+}
+
+test "a corner that was held back returns to a coarse grid if it can" {
+  // Corner c can slide along the top without changing the area at all.
+  survey = parse("corner a 0 0\ncorner b 10.24 0\ncorner c 5.001 10.24\nparcel yard: a b c")
+  expect pack_and_check(survey, :percent(0), 500).corners[2].at == Point { x: 4608, y: 10_240 }
+}
+
 test "the statement is exact, and a name can't break it or run as a formula" {
   parcels = [Parcel { name: "Ito, north", rings: [] }, Parcel { name: "=1", rings: [] }]
   account = Account { surveyed: 4_000_000, decoded: 3_999_999, allowed_error: 4_000 }

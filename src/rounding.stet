@@ -4,13 +4,14 @@
 // over its allowance takes turns to move its corners, each to the point that's best for all the
 // parcels that meet there. A parcel counts for more with each turn that it needs, so its neighbors
 // come to take on its error, and pass it on to parcels that have room. A parcel that still needs
-// too many turns gets finer grids.
+// too many turns gets finer grids. Once none is over, corners go back to coarser grids where they
+// can, and even out the errors that are left.
 //
 // The search always ends, because below the finest grid a corner is pinned where it was surveyed,
 // and a parcel whose corners are all pinned has no error. Floats only rank the candidates. Whether
 // a parcel is over is always decided exactly.
 import ./geometry { Area, Distance, Point }
-import ./grid { Level, cheapest_point, max_level }
+import ./grid { Level, cheapest_point, level_of, max_level }
 import ./ledger { Ledger, Lever }
 import ./plan { Corner, Parcel, Plan, next_in, previous_in }
 import ./reach { reaches }
@@ -20,6 +21,7 @@ const turns_per_grid = 24
 const weight_per_turn = 0.3
 const cost_of_being_over = 10.0
 const cost_of_error_within = 0.3
+const polishing_passes = 2
 
 // Where a corner may go. It has no level once it's pinned.
 type Freedom { home: Point, reach: Distance, level: Level? = none }
@@ -48,6 +50,9 @@ pub fn round(plan: Plan, allowed_errors: [Area], max_shift: Distance) -> Plan {
   coarsest = u64(max_shift).bit_width()
   for corner in 0..plan.corners.size { search.start(corner, coarsest) }
   search.balance()
+  for _ in 0..polishing_passes {
+    for corner in 0..plan.corners.size { search.polish(corner, coarsest) }
+  }
 
   corners = List.filled_by(plan.corners.size, i => {
     Corner { ..plan.corners[i], at: search.ledger.positions[i] }
@@ -166,4 +171,38 @@ fn Search.refine(edit self, parcel: Size) {
     edit level = @freedoms[corner].level
     if 2 * effect > largest and level is some(coarser) { level = Level.of(coarser - 1) }
   }
+}
+
+// Moves a corner to the coarsest grid on which its parcels all stay within their allowances, and
+// there to the point where their errors are least.
+fn Search.polish(edit self, corner: Size, coarsest: Level) {
+  Freedom { home, reach, .. } = @freedoms[corner]
+  if reach == 0 { return }
+
+  @ledger.find_levers(corner, edit @levers)
+  now = @ledger.positions[corner]
+  level_now = min(level_of(now), coarsest)
+  for level in reverse level_now..=coarsest {
+    best = cheapest_point(home, reach, level, point => @squared_errors(now, point)) else continue
+    to_beat = if level == level_now { @squared_errors(now, now) } else { F64.infinity() }
+    if @squared_errors(now, best) >= to_beat { continue }
+
+    // The levers are only estimates, so the ledger has the last word.
+    @ledger.move(corner, best)
+    if not @levers.any(lever => @ledger.is_over(lever.parcel)) { return }
+    @ledger.move(corner, now)
+  }
+}
+
+// This is infinite if the move would put a parcel over its allowance.
+fn Search.squared_errors(self, from: Point, to: Point) -> F64 {
+  (dx, dy) = offset(from, to)
+  var sum = 0.0
+  for lever in @levers {
+    error = lever.error_after(dx, dy)
+    if error > 1.0 { return F64.infinity() }
+    sum += error * error
+  }
+
+  sum
 }
