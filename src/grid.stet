@@ -1,5 +1,6 @@
 // The grid at level n has lines 2^n millimeters apart, through the origin. So each grid's points
 // are on all the finer grids too, and level 0 has every surveyed position.
+import arrays
 import ./geometry { Coordinate, Distance, Point, max_coordinate }
 
 pub const max_level = 40
@@ -15,51 +16,65 @@ expect level_of(Point { x: -512, y: 1024 }) == 9
 expect level_of(Point { x: 512, y: 3 }) == 0
 expect level_of(Point { x: 0, y: 0 }) == max_level
 
-// A corner's candidates are this many grid lines to each side of it, so there are up to 36.
-const candidate_lines = 3
+// A corner's candidates on a grid are where the six lines nearest to it each way cross.
+const lines = 6
+pub const candidate_count = lines * lines
 
-// Returns the cheapest of the grid's points that are near `home` and within reach of it, or none if
-// there's no such point with a finite cost.
-pub inline fn cheapest_point(
-  home: Point,
-  reach: Distance,
-  level: Level,
-  cost: fn(Point) -> F64,
+// One number for each candidate, column by column. Loops over these become vector instructions.
+pub type PerCandidate = [F64; candidate_count]
+
+const columns: PerCandidate = arrays.filled_by(i => F64(i / lines))
+const rows: PerCandidate = arrays.filled_by(i => F64(i % lines))
+
+pub type Candidates { home: Point, reach: Distance, step: Int, first_x: Int, first_y: Int }
+
+pub fn Candidates.new(home: Point, reach: Distance, level: Level) -> Candidates {
+  step = 1 << level
+  first_x = ((home.x >> level) - lines / 2 + 1) * step
+  first_y = ((home.y >> level) - lines / 2 + 1) * step
+  Candidates { home, reach, step, first_x, first_y }
+}
+
+// Returns how far each candidate is from this point, along x and along y.
+pub inline fn Candidates.offsets_from(self, point: Point) -> (PerCandidate, PerCandidate) {
+  var dx = [F64(@first_x - point.x); candidate_count]
+  var dy = [F64(@first_y - point.y); candidate_count]
+  for i in 0..candidate_count {
+    dx[i] += columns[i] * F64(@step)
+    dy[i] += rows[i] * F64(@step)
+  }
+
+  (dx, dy)
+}
+
+// Returns the cheapest candidate that's within reach and costs less than the limit, if there is
+// one.
+pub inline fn Candidates.cheapest(
+  self,
+  costs: PerCandidate,
+  limit: F64 = F64.infinity(),
 ) -> Point? {
-  (first_column, last_column) = lines_near(home.x, reach, level)
-  (first_row, last_row) = lines_near(home.y, reach, level)
-  var best: Point? = none, least = F64.infinity()
-  for column in first_column..=last_column {
-    for row in first_row..=last_row {
-      point = Point { x: column * (1 << level), y: row * (1 << level) }
-      if not point.is_within(reach, home) { continue }
-      price = cost(point)
-      if price < least { (best, least) = (point, price) }
-    }
+  var best: Point? = none, least = limit
+  for i, cost in costs {
+    if cost >= least { continue }
+    x = Coordinate.of(@first_x + i / lines * @step) else continue
+    y = Coordinate.of(@first_y + i % lines * @step) else continue
+    point = Point { x, y }
+    if point.is_within(@reach, @home) { (best, least) = (point, cost) }
   }
 
   best
 }
 
-// Returns the numbers of the first and last grid lines to try.
-fn lines_near(home: Coordinate, reach: Distance, level: Level) -> (Int, Int) {
-  lowest = -(min(reach - home, max_coordinate) >> level)
-  highest = min(home + reach, max_coordinate) >> level
-  below = home >> level
-  (max(below - candidate_lines + 1, lowest), min(below + candidate_lines, highest))
-}
+test "the cheapest candidate is in reach, in range and under the limit" {
+  home = Point { x: -1, y: 9 }
+  candidates = Candidates(home, 9, 3)
+  (dx, dy) = candidates.offsets_from(home)
+  expect candidates.cheapest(dx) == Point { x: -8, y: 8 }
+  expect candidates.cheapest(arrays.map(dy, y => -y)) == Point { x: 0, y: 16 }
+  expect candidates.cheapest(dx, limit: -7.0) is none
+  expect Candidates(Point { x: 4, y: 4 }, 5, 3).cheapest(dx) is none
 
-test "the candidates are the nearby grid points that are in reach and in range" {
-  var seen = List<(Int, Int)>()
-  best = cheapest_point(Point { x: -1, y: 9 }, 9, 3, point => {
-    seen.push((point.x, point.y))
-    F64(point.x - point.y)
-  })
-
-  expect seen == [(-8, 8), (0, 8), (0, 16)]
-  expect best == Point { x: -8, y: 8 }
-  expect cheapest_point(Point { x: 4, y: 4 }, 5, 3, _ => 0.0) is none
-
-  edge = Point { x: max_coordinate, y: -max_coordinate }
-  expect cheapest_point(edge, 100, 0, point => F64(point.y - point.x)) == edge
+  edge = Point { x: -max_coordinate, y: -max_coordinate }
+  expect Candidates(edge, 100, 0).cheapest(dx) == edge
 }

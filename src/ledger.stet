@@ -97,7 +97,8 @@ pub fn Ledger.find_levers(self, corner: Size, edit levers: List<Lever>) {
   }
 }
 
-// Returns the size of the error after the corner moves this far.
-pub fn Lever.error_after(self, dx: F64, dy: F64) -> F64 {
-  (@error + @per_x * dx + @per_y * dy).abs()
+// Returns the square of the error after the corner moves this far.
+pub fn Lever.squared_error_after(self, dx: F64, dy: F64) -> F64 {
+  error = @error + @per_x * dx + @per_y * dy
+  error * error
 }

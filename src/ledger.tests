@@ -22,7 +22,7 @@ fn check_moves(surveyed: Plan, moves: [(u8, i8, i8)]) {
       own = levers.filter(lever => lever.parcel == index)
       expect own.size == Int(parcel.rings.any(ring => ring.has(corner)))
       for lever in own {
-        estimate = lever.error_after(F64(dx), F64(dy)) * (F64(allowed) + 0.5)
+        estimate = lever.squared_error_after(F64(dx), F64(dy)).sqrt() * (F64(allowed) + 0.5)
         expect (estimate - F64(error.abs())).abs() < 0.01
       }
     }

@@ -11,7 +11,7 @@
 // and a parcel whose corners are all pinned has no error. Floats only rank the candidates. Whether
 // a parcel is over is always decided exactly.
 import ./geometry { Area, Distance, Point }
-import ./grid { Level, cheapest_point, level_of, max_level }
+import ./grid { Candidates, Level, PerCandidate, candidate_count, level_of, max_level }
 import ./ledger { Ledger, Lever }
 import ./plan { Corner, Parcel, Plan, next_in, previous_in }
 import ./reach { reaches }
@@ -77,18 +77,16 @@ fn Search.start(edit self, corner: Size, coarsest: Level) {
 
   first_level = min(u64(step.to_int_clamped(0, 1 << max_level)).bit_width(), coarsest)
   for level in reverse 0..=first_level {
-    nearest = cheapest_point(home, reach, level, point => {
-      (dx, dy) = offset(home, point)
-      dx * dx + dy * dy
-    }) else continue
-
+    candidates = Candidates(home, reach, level)
+    (dx, dy) = candidates.offsets_from(home)
+    var distances = [0.0; candidate_count]
+    for i in 0..candidate_count { distances[i] = dx[i] * dx[i] + dy[i] * dy[i] }
+    nearest = candidates.cheapest(distances) else continue
     @ledger.move(corner, nearest)
     @freedoms[corner].level = level
     return
   }
 }
-
-fn offset(from: Point, to: Point) -> (F64, F64) { (F64(to.x - from.x), F64(to.y - from.y)) }
 
 // Works in rounds until no parcel is over. In a round, each corner moves at most once.
 fn Search.balance(edit self) {
@@ -98,6 +96,7 @@ fn Search.balance(edit self) {
   var round = 0, last_moved = List.filled(@freedoms.size, 0)
   while not waiting.parcels.is_empty() {
     round += 1
+    waiting.parcels.sort_by_int(parcel => parcel)  // This keeps memory access nearly in order.
     for parcel in replace(edit waiting.parcels, []) {
       if @ledger.is_over(parcel) { @count_turn(parcel) }
       for ring in @parcels[parcel].rings {
@@ -133,24 +132,24 @@ fn Search.count_turn(edit self, parcel: Size) {
   }
 }
 
-fn Search.move_to_best(edit self, corner: Size) {
+simd fn Search.move_to_best(edit self, corner: Size) {
   @ledger.find_levers(corner, edit @levers)
   Freedom { home, reach, level } = @freedoms[corner]
   grid = level else return @ledger.move(corner, home)
-  now = @ledger.positions[corner]
-  best = cheapest_point(home, reach, grid, point => {
-    (dx, dy) = offset(now, point)
-    var cost = 0.0
-    for lever in @levers {
-      error = lever.error_after(dx, dy)
-      weight = 1.0 + weight_per_turn * F64(@turns[lever.parcel])
-      over = weight * (cost_of_being_over + error * error - 1.0)
-      cost += if error > 1.0 { over } else { cost_of_error_within * error * error }
+  candidates = Candidates(home, reach, grid)
+  (dx, dy) = candidates.offsets_from(@ledger.positions[corner])
+  var costs = [0.0; candidate_count]
+  for lever in @levers {
+    weight = 1.0 + weight_per_turn * F64(@turns[lever.parcel])
+    for i in 0..candidate_count {
+      square = lever.squared_error_after(dx[i], dy[i])
+      over = weight * (cost_of_being_over - 1.0 + square)
+      costs[i] += if square > 1.0 { over } else { cost_of_error_within * square }
     }
+  }
 
-    cost
-  }) else panic("a corner's first grid had a point in reach, so every finer one does")
-
+  best = candidates.cheapest(costs)
+    else panic("a corner's first grid had a point in reach, so every finer one does")
   @ledger.move(corner, best)
 }
 
@@ -183,9 +182,14 @@ fn Search.polish(edit self, corner: Size, coarsest: Level) {
   now = @ledger.positions[corner]
   level_now = min(level_of(now), coarsest)
   for level in reverse level_now..=coarsest {
-    best = cheapest_point(home, reach, level, point => @squared_errors(now, point)) else continue
-    to_beat = if level == level_now { @squared_errors(now, now) } else { F64.infinity() }
-    if @squared_errors(now, best) >= to_beat { continue }
+    candidates = Candidates(home, reach, level)
+    limit = if level > level_now {
+      F64.infinity()
+    } else {
+      @levers.sum(lever => lever.squared_error_after(0.0, 0.0))
+    }
+
+    best = candidates.cheapest(squared_errors(@levers, candidates, now), limit) else continue
 
     // The levers are only estimates, so the ledger has the last word.
     @ledger.move(corner, best)
@@ -194,15 +198,16 @@ fn Search.polish(edit self, corner: Size, coarsest: Level) {
   }
 }
 
-// This is infinite if the move would put a parcel over its allowance.
-fn Search.squared_errors(self, from: Point, to: Point) -> F64 {
-  (dx, dy) = offset(from, to)
-  var sum = 0.0
-  for lever in @levers {
-    error = lever.error_after(dx, dy)
-    if error > 1.0 { return F64.infinity() }
-    sum += error * error
+// The sum is infinite for a candidate that would put a parcel over its allowance.
+simd fn squared_errors(levers: [Lever], candidates: Candidates, now: Point) -> PerCandidate {
+  (dx, dy) = candidates.offsets_from(now)
+  var sums = [0.0; candidate_count]
+  for lever in levers {
+    for i in 0..candidate_count {
+      square = lever.squared_error_after(dx[i], dy[i])
+      sums[i] += if square > 1.0 { F64.infinity() } else { square }
+    }
   }
 
-  sum
+  sums
 }
