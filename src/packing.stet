@@ -40,17 +40,20 @@ fn allowed_errors(survey: Survey, limits: Limits) -> List<Area> {
 
 // Returns the statement as CSV, with exact areas.
 pub fn statement(parcels: [Parcel], accounts: [Account]) -> Text {
-  var table = csv.Writer.for_people(',', line_ending: :lf)
-  table.write_row(["parcel", "original_m2", "decoded_m2", "change_m2", "allowed_m2"])
+  var text = "parcel,original_m2,decoded_m2,change_m2,allowed_m2\n"
+
+  // Only names need escaping. Given whole rows, the writer would quote every row that has a loss.
+  var names = csv.Writer.for_people(',', line_ending: :lf)
   for i, account in accounts {
-    table.write_row([
-      parcels[i].name,
-      square_meters(account.surveyed),
-      square_meters(account.decoded),
-      square_meters(account.decoded - account.surveyed),
-      square_meters(account.allowed_error),
-    ])
+    names.write_row([parcels[i].name])
+    text.add(names.take_text().trim_suffix("\n"))
+    change = account.decoded - account.surveyed
+    for area in [account.surveyed, account.decoded, change, account.allowed_error] {
+      text.add(",{square_meters(area)}")
+    }
+
+    text.add("\n")
   }
 
-  table.take_text()
+  text
 }
