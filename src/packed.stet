@@ -11,6 +11,7 @@
 //   corner  unary 0: a new corner, which gets the next index, followed by its position
 //           unary 1: the corner that's guessed (see Trail)
 //           unary 2: an earlier corner, by <its index less that of the last one written this way>
+//           unary 3: a recent corner, by <how many new corners have come since>
 //
 // A position is the main grid's level less its own in unary, then at level 0 a bit for a fixed
 // monument, and then <x> and <y>. Those are the differences from the corner that was visited last,
@@ -29,6 +30,9 @@ const magic = "PCL1"
 // This keeps a small file from decoding to a huge one.
 const max_shared_bytes = 255
 
+// The writer names an older corner by its index, since the next ones are likely to be near it.
+const max_recent_age = 32
+
 pub table Damage | message: Str {
   not_a_map      | "it isn't a packed map"
   bad_checksum   | "it's damaged or incomplete"
@@ -42,6 +46,7 @@ type Codes {
   holes: Code = Code.new(),
   corners: Code = Code.new(),
   index: Code = Code.new(),
+  age: Code = Code.new(),
   x: Code = Code.new(),
   y: Code = Code.new(),
 }
@@ -129,15 +134,28 @@ fn Encoder.write_ring(edit self, ring: Ring, corners: [Corner]) {
     } else if corner == @trail.guess() {
       @out.unary(1)
     } else {
-      @out.unary(2)
-      @codes.index.write(edit @out, zigzag(corner - @trail.last_by_index))
-      @trail.last_by_index = corner
+      @write_earlier(corner)
     }
 
     @trail.visit(corner, starts_ring: i == 0)
   }
 
   @trail.follow_side(ring[0])
+}
+
+// In a survey that goes row by row, a parcel has corners from the row before and from the parcel
+// before. With a way to name each kind, both take small numbers.
+fn Encoder.write_earlier(edit self, corner: Size) {
+  difference = zigzag(corner - @trail.last_by_index)
+  age = @trail.guesses.size - 1 - corner
+  if difference <= age or age > max_recent_age {
+    @out.unary(2)
+    @codes.index.write(edit @out, difference)
+    @trail.last_by_index = corner
+  } else {
+    @out.unary(3)
+    @codes.age.write(edit @out, age)
+  }
 }
 
 fn Encoder.write_position(edit self, corner: Corner, last: Point) {
@@ -226,6 +244,7 @@ fn Decoder.read_corner(edit self) -> Size {
       @trail.last_by_index = corner
       corner
     }
+    3 => Size.of(@corners.size - 1 - @codes.age.read(edit @input)) else fail Damage.malformed
     else => fail Damage.malformed
   }
 }

@@ -91,6 +91,8 @@ test "malformed contents are refused even with the right checksum" {
     header + triangle + "00000000",  // There's a byte too many.
     header + "01 01 01",  // Nothing can be guessed yet.
     header + "1 1 1 1   001 0010   01",  // Corner 1 doesn't exist yet.
+    header + "1 1 1 1   0001 01   01",  // Nor does a corner before the first.
+    header + "1 1 1 1   00001 1   01",  // There's no fifth kind of corner.
     header + "1 001 1 1   01 01",  // No grid is two levels finer.
     header + "1 1 {"0".repeat(41)}1{"0".repeat(40)} 1   01 01",  // The corner is too far out.
     "111111 1",  // There's no level 63.
