@@ -14,3 +14,15 @@
 5. The statement gives the areas of the map that the phone really decodes.
 6. Every sound survey gets a map, however tight its allowances.
 7. A damaged map is refused, and never crashes its reader.
+
+## Other rules
+- A coordinate with more than 3 decimals is refused, and never rounded. So is one beyond a million kilometers, which keeps the arithmetic exact.
+- A corner that lies exactly on another parcel's side is refused until that parcel lists it too. Two corners in one place are refused, and not merged.
+- Parcels that are close but share no corner aren't neighbors, and a gap always stays between them.
+- A hole may touch its outline or another hole at a corner, but not along a side. Give two enclaves that adjoin as one hole.
+- A ring may repeat its first corner at its end, but no other.
+- Corners that no parcel uses are left out of the map, even monuments. The summary on standard error counts them.
+- The map keeps parcels' names and which corners are monuments, but not corners' names or allowances. Outlines are stored counterclockwise, and holes clockwise.
+- Parcels' names are unique, and may have spaces and colons. In the statement, one that a spreadsheet would run as a formula gets a ' before it.
+- The same survey and options always give the same map.
+- The map is saved before the statement is printed. `--out` may replace an old map, but never the survey.
