@@ -1,6 +1,5 @@
 // The grid at level n has lines 2^n millimeters apart, through the origin. So each grid's points
 // are on all the finer grids too, and level 0 has every surveyed position.
-import arrays
 import ./geometry { Coordinate, Distance, Point, max_coordinate }
 
 pub const max_level = 40
@@ -23,8 +22,14 @@ pub const candidate_count = lines * lines
 // One number for each candidate, column by column. Loops over these become vector instructions.
 pub type PerCandidate = [F64; candidate_count]
 
-const columns: PerCandidate = arrays.filled_by(i => F64(i / lines))
-const rows: PerCandidate = arrays.filled_by(i => F64(i % lines))
+pub inline fn per_candidate(number: fn(Int) -> F64) -> PerCandidate {
+  var numbers = [0.0; candidate_count]
+  for i in 0..candidate_count { numbers[i] = number(i) }
+  numbers
+}
+
+const columns: PerCandidate = per_candidate(i => F64(i / lines))
+const rows: PerCandidate = per_candidate(i => F64(i % lines))
 
 pub type Candidates { home: Point, reach: Distance, step: Int, first_x: Int, first_y: Int }
 
@@ -37,13 +42,8 @@ pub fn Candidates.new(home: Point, reach: Distance, level: Level) -> Candidates 
 
 // Returns how far each candidate is from this point, along x and along y.
 pub inline fn Candidates.offsets_from(self, point: Point) -> (PerCandidate, PerCandidate) {
-  var dx = [F64(@first_x - point.x); candidate_count]
-  var dy = [F64(@first_y - point.y); candidate_count]
-  for i in 0..candidate_count {
-    dx[i] += columns[i] * F64(@step)
-    dy[i] += rows[i] * F64(@step)
-  }
-
+  dx = per_candidate(i => F64(@first_x - point.x) + columns[i] * F64(@step))
+  dy = per_candidate(i => F64(@first_y - point.y) + rows[i] * F64(@step))
   (dx, dy)
 }
 
@@ -71,7 +71,7 @@ test "the cheapest candidate is in reach, in range and under the limit" {
   candidates = Candidates(home, 9, 3)
   (dx, dy) = candidates.offsets_from(home)
   expect candidates.cheapest(dx) == Point { x: -8, y: 8 }
-  expect candidates.cheapest(arrays.map(dy, y => -y)) == Point { x: 0, y: 16 }
+  expect candidates.cheapest(per_candidate(i => -dy[i])) == Point { x: 0, y: 16 }
   expect candidates.cheapest(dx, limit: -7.0) is none
   expect Candidates(Point { x: 4, y: 4 }, 5, 3).cheapest(dx) is none
 

@@ -11,7 +11,9 @@
 // and a parcel whose corners are all pinned has no error. Floats only rank the candidates. Whether
 // a parcel is over is always decided exactly.
 import ./geometry { Area, Distance, Point }
-import ./grid { Candidates, Level, PerCandidate, candidate_count, level_of, max_level }
+import ./grid {
+  Candidates, Level, PerCandidate, candidate_count, level_of, max_level, per_candidate,
+}
 import ./ledger { Ledger, Lever }
 import ./plan { Corner, Parcel, Plan, next_in, previous_in }
 import ./reach { reaches }
@@ -79,9 +81,7 @@ fn Search.start(edit self, corner: Size, coarsest: Level) {
   for level in reverse 0..=first_level {
     candidates = Candidates(home, reach, level)
     (dx, dy) = candidates.offsets_from(home)
-    var distances = [0.0; candidate_count]
-    for i in 0..candidate_count { distances[i] = dx[i] * dx[i] + dy[i] * dy[i] }
-    nearest = candidates.cheapest(distances) else continue
+    nearest = candidates.cheapest(per_candidate(i => dx[i] * dx[i] + dy[i] * dy[i])) else continue
     @ledger.move(corner, nearest)
     @freedoms[corner].level = level
     return
