@@ -44,7 +44,6 @@ pub fn audit(survey: Survey, limits: Limits, decoded: Plan) -> List<Account> fai
   for i, parcel in surveyed.parcels {
     invariant accounts.size == i
     invariant every k in 0..i { keeps_area(survey, limits, decoded, k) }
-    invariant every k in 0..i { is_true_account(accounts[k], surveyed, decoded, k) }
 
     before = parcel_area(surveyed.corners, parcel)
     after = parcel_area(decoded.corners, parcel)

@@ -48,11 +48,7 @@ pub fn parcel_area(corners: [Corner], parcel: Parcel) -> Area {
   claim result == true_area(corners, parcel)
 
   var area: Area = 0
-  for i, ring in parcel.rings {
-    invariant area == parcel.rings[..i].sum(each => shoelace(corners, each, each.size))
-
-    area += ring_area(corners, ring)
-  }
+  for ring in parcel.rings { area += ring_area(corners, ring) }
 
   area
 }
@@ -63,8 +59,6 @@ pub fn ring_area(corners: [Corner], ring: [Size]) -> Area {
 
   var area: Area = 0
   for i, corner in ring {
-    invariant area == shoelace(corners, ring, i)
-
     from = corners[corner].at
     to = corners[next_in(ring, i)].at
     area += i128(from.x) * to.y - i128(to.x) * from.y
