@@ -23,7 +23,7 @@ pub fn Limits.tolerance_of(self, survey: Survey, parcel: Size) -> Tolerance {
 // Returns an account for each parcel.
 pub fn audit(survey: Survey, limits: Limits, decoded: Plan) -> List<Account> fails Breach {
   claim succeeds == keeps_promises(survey, limits, decoded)
-  claim if succeeds { states_areas(result, survey.plan, decoded) }
+  claim if succeeds { states_areas(result, survey, limits, decoded) }
 
   surveyed = survey.plan
   if decoded.parcels != surveyed.parcels or decoded.corners.size != surveyed.corners.size {
@@ -80,12 +80,27 @@ spec fn keeps_area(survey: Survey, limits: Limits, decoded: Plan, i: Int) -> Boo
   (survey.tolerances[i] else limits.tolerance).permits(after - before, before)
 }
 
-pub spec fn states_areas(accounts: [Account], surveyed: Plan, decoded: Plan) -> Bool {
-  accounts.size == surveyed.parcels.size
-    and every i in 0..accounts.size { is_true_account(accounts[i], surveyed, decoded, i) }
+// Each parcel has an account, with its true areas and the largest error that its tolerance permits.
+pub spec fn states_areas(
+  accounts: [Account],
+  survey: Survey,
+  limits: Limits,
+  decoded: Plan,
+) -> Bool {
+  accounts.size == survey.plan.parcels.size
+    and every i in 0..accounts.size { is_true_account(accounts[i], survey, limits, decoded, i) }
 }
 
-spec fn is_true_account(account: Account, surveyed: Plan, decoded: Plan, i: Int) -> Bool {
-  account.surveyed == true_area(surveyed.corners, surveyed.parcels[i])
+spec fn is_true_account(
+  account: Account,
+  survey: Survey,
+  limits: Limits,
+  decoded: Plan,
+  i: Int,
+) -> Bool {
+  tolerance = survey.tolerances[i] else limits.tolerance
+  account.surveyed == true_area(survey.plan.corners, survey.plan.parcels[i])
     and account.decoded == true_area(decoded.corners, decoded.parcels[i])
+    and tolerance.permits(account.allowed_error, account.surveyed)
+    and not tolerance.permits(account.allowed_error + 1, account.surveyed)
 }

@@ -15,7 +15,14 @@ pub fn pack(survey: Survey, limits: Limits) -> PackedMap fails layout.Fault {
   claim fails == (layout.find_fault(survey.plan) is not none)
   claim if succeeds { keeps_promises(survey, limits, packed.decode(result.bytes)) }
   claim if succeeds {
-    states_areas(result.accounts, survey.plan, packed.decode(result.bytes))
+    states_areas(result.accounts, survey, limits, packed.decode(result.bytes))
+  }
+
+  // No reader of the statement finds a change that's larger than the allowance printed beside it.
+  claim if succeeds {
+    every account in result.accounts {
+      -account.allowed_error <= account.decoded - account.surveyed <= account.allowed_error
+    }
   }
 
   if layout.find_fault(survey.plan) is some(fault) { fail fault }

@@ -22,11 +22,12 @@ fn pack_and_check(survey: Survey, tolerance: Tolerance, max_shift: Distance) -> 
   for i, account in map.accounts {
     (before, after) = (model.area(survey.plan, i), model.area(decoded, i))
     expect account.surveyed == before and account.decoded == after
-    error = (after - before).abs()
-    match survey.tolerances[i] else tolerance {
-      :percent(share) => expect error * 100_000_000 <= before * share.units
-      :square_meters(limit) => expect error <= 2 * i128(limit.units)
+    allowed = match survey.tolerances[i] else tolerance {
+      :percent(share) => before * share.units / 100_000_000
+      :square_meters(limit) => 2 * i128(limit.units)
     }
+
+    expect account.allowed_error == allowed and (after - before).abs() <= allowed
   }
 
   decoded
