@@ -2,18 +2,19 @@
 import cli
 import io
 import system
-import ./audit { Limits }
+import ./audit { Limits, keeps_promises, states_areas }
 import ./geometry { Meters }
 import ./packed
 import ./packing
 import ./survey
 import ./tolerance { Tolerance }
 
-// The only thing that's ever saved is a map that has passed its audit.
-claim before io.save(_, bytes, _) {
-  any packing.pack(_, _) returned map { bytes == map.bytes }
+// Only `pack` saves anything, and it gets the file and the options that the command line gave.
+claim before pack(file, options) {
+  any cli.read<Options>(_, _, _, _, _) returned given { given.command == :pack(file, options) }
 }
 
+claim never uses io.save except [pack]
 claim never uses files except [files.read, io.save]
 
 // Rounds a survey's corners to a compact map that keeps each parcel's area.
@@ -37,10 +38,46 @@ PackOptions is cli.Cli {
   out as "-o --out MAP", tolerance as "--tolerance ERROR", max_shift as "--max-shift METERS"
 }
 
+// What the options ask for. Only claims use this, so a slip in `pack` can't change it too.
+spec fn PackOptions.asked_limits(self) -> Limits {
+  Limits { tolerance: @tolerance, max_shift: @max_shift.units }
+}
+
 // The ways that a run can fail. Each one holds the message for the user.
 type Failure = bad_input(Text) | cannot_start(Text) | write_failed(Text)
 
 fn pack(file: cli.File, options: PackOptions) {
+  // What's saved at --out is a map that keeps its promises, for this file and these options.
+  claim before io.save(path, saved, _) {
+    path == options.out.path() and any io.read(from, _) returned contents {
+      from == file.path() and any survey.parse(text) returned surveyed {
+        text.bytes == contents
+          and keeps_promises(surveyed, options.asked_limits(), packed.decode(saved))
+      }
+    }
+  }
+
+  // A map is never saved over its survey.
+  claim before io.save(path, _, _) {
+    any io.is_same_file(from, to) returned is_same {
+      from == file.path() and to == path and not is_same
+    }
+  }
+
+  // The statement is printed after the map is saved, and has the true figures for those very bytes.
+  claim before packing.statement(parcels, accounts) {
+    any survey.parse(_) returned surveyed {
+      parcels == surveyed.plan.parcels and any io.save(_, saved, _) returned _ {
+        packed.decode(saved) returns decoded
+          and states_areas(accounts, surveyed, options.asked_limits(), decoded)
+      }
+    }
+  }
+
+  claim if succeeds {
+    any packing.statement(_, _) returned text { io.printed() == text }
+  }
+
   bytes = read(file)
   overwrites_survey = io.is_same_file(file.path(), options.out.path()) catch e {
     fail Failure.cannot_start("{e}")

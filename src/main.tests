@@ -1,7 +1,9 @@
 // These tests run the real main on a simulated machine.
 import server/scenarios {
-  CommandResult, check_all_or_nothing, check_concurrent, read_file, run_command, write_file,
+  CommandResult, check_all_or_nothing, check_concurrent, read_file, read_file_bytes, run_command,
+  write_file,
 }
+import ./villages
 
 const two_fields = """
   corner a 0 0 fixed
@@ -50,6 +52,51 @@ test "with no shift allowed, the map is the survey" with scenarios {
 
         """,
     }
+  })
+}
+
+test "--tolerance is the allowance of each parcel that has none of its own" with scenarios {
+  (option, west) = each(
+    ("", "2.0025715"),
+    ("--tolerance 0.05%", "1.0012855"),
+    ("--tolerance 0.01m2", "0.0100000"),
+    ("--tolerance 0%", "0.0000000"),
+  )
+  with_tool(() => {
+    lines = run_command("pack in -o map {option}").stdout.lines()
+    expect lines.map(line => "{line.cut_last(',').1 else ""}") == ["allowed_m2", west, "0.5000000"]
+  })
+}
+
+test "corners move nearly as far as --max-shift allows, and no farther" with scenarios {
+  (option, limit) =
+    each(("", 500), ("--max-shift 0.02", 20), ("--max-shift 0.3", 300), ("--max-shift 2", 2000))
+  plan = villages.fields(12, 50_000, 1).plan
+  with_tool(() => {
+    write_file("in", survey.format(plan))
+    expect run_command("pack in -o map --tolerance 1% {option}").exit_code == 0
+    var farthest_squared = 0
+    for i, moved in survey.parse(run_command("unpack map").stdout).plan.corners {
+      (dx, dy) = (moved.at.x - plan.corners[i].at.x, moved.at.y - plan.corners[i].at.y)
+      farthest_squared = max(farthest_squared, dx * dx + dy * dy)
+    }
+
+    expect (limit * 9 / 10).pow(2) < farthest_squared <= limit.pow(2)
+  })
+}
+
+test "the map and the statement are those for the options that were given" (
+  tolerance: Tolerance,
+  max_shift: u16,
+) with scenarios {
+  with_tool(() => {
+    run = run_command(
+      "pack in -o map --tolerance {tolerance} --max-shift {Meters.units(max_shift)}"
+    )
+    surveyed = survey.parse(two_fields)
+    map = packing.pack(surveyed, Limits { tolerance, max_shift })
+    expect read_file_bytes("map") == map.bytes
+    expect run.stdout == packing.statement(surveyed.plan.parcels, map.accounts)
   })
 }
 
