@@ -15,7 +15,8 @@
 //
 // A position is the main grid's level less its own in unary, then at level 0 a bit for a fixed
 // monument, and then <x> and <y>. Those are the differences from the corner that was visited last,
-// or at first from the origin, after shifting both points right by the level.
+// or at first from the origin, after shifting both points right by the level. A ring ends by
+// visiting its first corner again.
 import crc
 import cursor
 import leb128

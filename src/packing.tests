@@ -4,12 +4,14 @@ import ./model
 import ./plan { Plan }
 import ./survey { parse }
 import ./tolerance { Tolerance }
+import ./viewer
 import ./villages
 
 // Packs a survey, checks every promise by the slow model, and returns the decoded plan.
 fn pack_and_check(survey: Survey, tolerance: Tolerance, max_shift: Distance) -> Plan {
   map = pack(survey, Limits { tolerance, max_shift })
-  decoded = packed.decode(map.bytes)
+  decoded = viewer.read(map.bytes)
+  expect decoded == packed.decode(map.bytes)
   expect decoded.parcels == survey.plan.parcels and model.is_sound(decoded)
 
   for i, corner in survey.plan.corners {
