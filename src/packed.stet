@@ -181,8 +181,23 @@ type Decoder {
   corners: List<Corner> = [],
 }
 
+spec fn Trail.is_within(self, corner_count: Int) -> Bool {
+  @guesses.size == corner_count
+    and (@last == 0 or @last < corner_count)
+    and every guess in @guesses { guess < corner_count }
+}
+
 pub fn decode(bytes: [u8]) -> Plan fails Damage {
   claim never panics
+  claim terminates
+  claim if succeeds {
+    bytes.size >= 8 and bytes.le32(bytes.size - 4) == crc.crc32(0, bytes[..bytes.size - 4])
+  }
+
+  // Even a forged map can't send whatever draws it to a corner that isn't there.
+  claim if succeeds {
+    every parcel in result.parcels { can_draw(parcel, result.corners.size) }
+  }
 
   if not bytes.starts_with(magic) { fail :not_a_map }
   end = bytes.size - 4
@@ -190,12 +205,25 @@ pub fn decode(bytes: [u8]) -> Plan fails Damage {
   read_stream(bytes[magic.size..end]) catch cursor.Error(_) { fail :malformed }
 }
 
+spec fn can_draw(parcel: Parcel, corner_count: Int) -> Bool {
+  parcel.rings.size >= 1 and every ring in parcel.rings {
+    ring.size >= 3 and every corner in ring { corner < corner_count }
+  }
+}
+
 // No count is trusted with memory. Lists grow as their items are read, and each item takes bits.
 fn read_stream(stream: [u8]) -> Plan {
+  claim if succeeds {
+    every parcel in result.parcels { can_draw(parcel, result.corners.size) }
+  }
+
   var input = low_bits.reader(stream)
   main_level = Level.of(input.unsigned(6)) else fail Damage.malformed
   var decoder = Decoder { input, main_level }, parcels = List<Parcel>(), name = ""
   for _ in 0..decoder.codes.parcels.read(edit decoder.input) {
+    invariant decoder.trail.is_within(decoder.corners.size)
+    invariant every parcel in parcels { can_draw(parcel, decoder.corners.size) }
+
     name = decoder.read_name(name)
     var rings = List<Ring>()
     for _ in 0..=decoder.codes.holes.read(edit decoder.input) { rings.push(decoder.read_ring()) }
@@ -217,6 +245,15 @@ fn Decoder.read_name(edit self, last_name: [u8]) -> Text {
 }
 
 fn Decoder.read_ring(edit self) -> Ring {
+  proved require @trail.is_within(@corners.size)
+  claim if succeeds {
+    @trail.is_within(@corners.size) and @corners.size >= old @corners.size
+  }
+
+  claim if succeeds {
+    result.size >= 3 and every corner in result { corner < @corners.size }
+  }
+
   more = 2 + @codes.corners.read(edit @input)
   first = @read_corner()
   @trail.visit(first, starts_ring: true)

@@ -160,6 +160,8 @@ fn Reader.finish(take self) -> Survey {
 
 // Writes a plan as a survey, with the corners numbered from 1.
 pub fn format(plan: Plan) -> Text {
+  claim never panics
+
   var text = ""
   for index, corner in plan.corners {
     text.add("corner {index + 1} {Meters.units(corner.at.x)} {Meters.units(corner.at.y)}")
