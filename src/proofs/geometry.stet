@@ -1,0 +1,60 @@
+// How the signs of triangles' areas tell whether two segments have a point in common.
+part of geometry
+
+// A point that's on both segments is on both of their lines.
+proof fn meeting_is_on_both_lines(a: Point, b: Point, c: Point, d: Point, places: Places) {
+  require places.coincide(a, b, c, d)
+  claim triangle_area(a, b, c) * (places.whole - places.second)
+      + triangle_area(a, b, d) * places.second
+    == 0
+  claim triangle_area(c, d, a) * (places.whole - places.first)
+      + triangle_area(c, d, b) * places.first
+    == 0
+
+  Places { first, second, whole } = places
+  apart_x = a.x * whole + (b.x - a.x) * first - c.x * whole - (d.x - c.x) * second
+  apart_y = a.y * whole + (b.y - a.y) * first - c.y * whole - (d.y - c.y) * second
+  prove triangle_area(a, b, c) * (whole - second) + triangle_area(a, b, d) * second
+    == (b.y - a.y) * apart_x - (b.x - a.x) * apart_y
+  prove triangle_area(c, d, a) * (whole - first) + triangle_area(c, d, b) * first
+    == (d.x - c.x) * apart_y - (d.y - c.y) * apart_x
+}
+
+// If a weighted mean of two numbers is zero, they have opposite signs or are both zero.
+proof fn zero_mean(m: Int, n: Int, part: Int, whole: Int) {
+  require 0 < part < whole, m * (whole - part) + n * part == 0
+  claim are_opposite(m, n) or (m == 0 and n == 0)
+}
+
+proof fn inner_meeting(a: Point, b: Point, c: Point, d: Point, places: Places) {
+  require places.coincide(a, b, c, d), places.avoid_ends()
+  claim crosses(a, b, c, d)
+    or (triangle_area(a, b, c) == 0
+      and triangle_area(a, b, d) == 0
+      and triangle_area(c, d, a) == 0
+      and triangle_area(c, d, b) == 0)
+
+  meeting_is_on_both_lines(a, b, c, d, places)
+  zero_mean(triangle_area(a, b, c), triangle_area(a, b, d), places.second, places.whole)
+  zero_mean(triangle_area(c, d, a), triangle_area(c, d, b), places.first, places.whole)
+  prove triangle_area(a, b, c) - triangle_area(a, b, d)
+    == triangle_area(c, d, b) - triangle_area(c, d, a)
+}
+
+proof fn crossing_has_a_point(a: Point, b: Point, c: Point, d: Point) {
+  require crosses(a, b, c, d)
+  claim any places: Places { places.coincide(a, b, c, d) and places.avoid_ends() }
+
+  (first, second) = (triangle_area(c, d, a), -triangle_area(a, b, c))
+  whole = first - triangle_area(c, d, b)
+  prove whole == triangle_area(a, b, d) + second
+  prove a.x * whole + (b.x - a.x) * first == c.x * whole + (d.x - c.x) * second
+  prove a.y * whole + (b.y - a.y) * first == c.y * whole + (d.y - c.y) * second
+  places = if whole > 0 {
+    Places { first, second, whole }
+  } else {
+    Places { first: -first, second: -second, whole: -whole }
+  }
+
+  prove places.coincide(a, b, c, d) and places.avoid_ends()
+}
