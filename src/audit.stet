@@ -3,6 +3,7 @@
 import ./geometry { Area, Distance }
 import ./layout
 import ./plan { Corner, Plan, parcel_area, true_area }
+import ./soundness { meets_only_at_corners }
 import ./survey { Survey }
 import ./tolerance { Tolerance }
 
@@ -22,7 +23,8 @@ pub fn Limits.tolerance_of(self, survey: Survey, parcel: Size) -> Tolerance {
 
 // Returns an account for each parcel.
 pub fn audit(survey: Survey, limits: Limits, decoded: Plan) -> List<Account> fails Breach {
-  claim succeeds == keeps_promises(survey, limits, decoded)
+  claim succeeds == (keeps_limits(survey, limits, decoded) and layout.find_fault(decoded) is none)
+  claim if succeeds { keeps_promises(survey, limits, decoded) }
   claim if succeeds { states_areas(result, survey, limits, decoded) }
 
   surveyed = survey.plan
@@ -56,15 +58,18 @@ pub fn audit(survey: Survey, limits: Limits, decoded: Plan) -> List<Account> fai
   accounts
 }
 
-// Every parcel has the same name and lists the same corners as before. Since the layout is sound,
-// parcels touch only along what they both list, and so each has the same neighbors.
 pub spec fn keeps_promises(survey: Survey, limits: Limits, decoded: Plan) -> Bool {
+  keeps_limits(survey, limits, decoded) and meets_only_at_corners(decoded)
+}
+
+// Every parcel has the same name and lists the same corners as before, and no corner or area has
+// changed by more than it may.
+spec fn keeps_limits(survey: Survey, limits: Limits, decoded: Plan) -> Bool {
   corners = survey.plan.corners
   decoded.parcels == survey.plan.parcels
     and decoded.corners.size == corners.size
     and (every i in 0..corners.size { stays_put(corners[i], decoded.corners[i], limits) })
     and (every i in 0..decoded.parcels.size { keeps_area(survey, limits, decoded, i) })
-    and layout.find_fault(decoded) is none
 }
 
 spec fn stays_put(before: Corner, after: Corner, limits: Limits) -> Bool {

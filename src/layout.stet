@@ -3,8 +3,14 @@
 // A line sweeps the corners from west to east, and keeps the sides that it cuts in order from south
 // to north. Two sides have to become adjacent in that order before they can cross (Shamos and
 // Hoey). Corners with the same x are taken from south to north, as if the line leaned a little.
-import ./geometry { Point, segments_cross, turn }
-import ./plan { Plan, Side }
+part proofs/spans, proofs/sweep, proofs/ordering
+
+import ./geometry {
+  Places, Point, are_opposite, crosses, inner_meeting, meeting_is_on_both_lines, segments_cross,
+  triangle_area, turn,
+}
+import ./plan { Plan, Side, all_sides }
+import ./soundness { is_listed_contact, meets_only_at_corners, position, touch_at }
 
 pub type Fault =
   | same_position(first: Size, second: Size)
@@ -14,28 +20,54 @@ pub type Fault =
   | stray_hole(parcel: Size, near: Size)
 
 // A side, with its ends in the order that the sweep meets them.
-type Span { start: Point, end: Point, side: Side, has_parcel_above: Bool }
+type Span { start: Point, end: Point, side: Side, has_parcel_above: Bool } where start < end
 
 // Returns none if boundaries only meet at corners that they both list, and no land is in two
 // parcels. Two parcels of such a plan touch exactly where they list the same corners.
 pub fn find_fault(plan: Plan) -> Fault? {
+  claim if result is none { meets_only_at_corners(plan) }
+
   var order: List<Size> = List.filled_by(plan.corners.size, i => i)
   order.sort_by_int(i => plan.corners[i].at.y)
   order.sort_by_int(i => plan.corners[i].at.x)
+  prove lists_all_corners(plan, order)
+  prove every j in 0..order.size {
+    every i in 0..j {
+      east(position(plan, order[i])) <= east(position(plan, order[j]))
+    }
+  }
+
   for i in 1..order.size {
+    invariant every j in 1..i { position(plan, order[j - 1]) != position(plan, order[j]) }
+
     if plan.corners[order[i - 1]].at == plan.corners[order[i]].at {
       return :same_position(order[i - 1], order[i])
     }
   }
 
-  sweep(plan, order, spans_in_order(plan, order))
+  prove runs_east(plan, order)
+  spans = spans_in_order(plan, order)
+  fault = sweep(plan, order, spans)
+  proof if fault is none { sides_meet_only_at_corners(plan, order, spans) }
+  fault
 }
 
 // Returns the spans in the order of their starts, and from south to north where they start
 // together.
 fn spans_in_order(plan: Plan, order: [Size]) -> List<Span> {
+  proved require runs_east(plan, order) and lists_all_corners(plan, order)
+  claim are_in_order(result) and are_spans_of(plan, result)
+
   var rank = List.filled(order.size, 0)
-  for position, corner in order { rank[corner] = position }
+  for i, corner in order {
+    invariant rank.size == order.size and every j in 0..i { rank[order[j]] == j }
+
+    rank[corner] = i
+  }
+
+  prove every corner in 0..rank.size {
+    0 <= rank[corner] < order.size and order[rank[corner]] == corner
+  }
 
   var sides = plan.sides()
   sides.sort_by_int(side => min(rank[side.from], rank[side.to]))
@@ -45,10 +77,30 @@ fn spans_in_order(plan: Plan, order: [Size]) -> List<Span> {
     Span { start: min(from, to), end: max(from, to), side, has_parcel_above: from < to }
   })
 
+  prove spans.map(span => span.side) == sides
+  prove every span in spans { span.follows_its_side(plan) }
+  prove every i, span in spans {
+    span.start == position(plan, order[min(rank[sides[i].from], rank[sides[i].to])])
+  }
+
   var first = 0
   while first < spans.size {
+    invariant 0 <= first <= spans.size and are_by_start(spans) and are_spans_of(plan, spans)
+    invariant first == 0 or first == spans.size or spans[first - 1].start != spans[first].start
+    invariant every i in 1..first {
+      spans[i - 1].start != spans[i].start or spans[i - 1].side_of(spans[i].end) >= 0
+    }
+
     last = end_of_fan(spans, first, spans[first].start)
+    spec unsorted = spans
+    proof fan_can_be_sorted(spans[first..last], spans[first].start)
     spans[first..last].sort_with((a, b) => leaves_below(a, b))
+    proof fan_was_sorted(plan, unsorted, spans, first, last, unsorted[first].start)
+    prove every i in first + 1..last { spans[i - 1].side_of(spans[i].end) >= 0 } by {
+      prove not leaves_below(spans[first..last][i - first], spans[first..last][i - first - 1])
+      angles_are_ordered(spans[i - 1], spans[i], spans[i])
+    }
+
     first = last
   }
 
@@ -57,6 +109,8 @@ fn spans_in_order(plan: Plan, order: [Size]) -> List<Span> {
 
 // Returns the index after the run of spans, from `first` on, that start at this point.
 fn end_of_fan(spans: [Span], first: Int, start: Point) -> Int {
+  claim if 0 <= first <= spans.size { is_fan(spans, first, result, start) }
+
   var last = first
   while last < spans.size and spans[last].start == start { last += 1 }
   last
@@ -69,24 +123,52 @@ fn leaves_below(a: Span, b: Span) -> Bool {
 }
 
 fn sweep(plan: Plan, order: [Size], spans: [Span]) -> Fault? {
+  proved require runs_east(plan, order) and are_in_order(spans)
+  proved require every span in spans {
+    is_stop(plan, order, span.start) and is_stop(plan, order, span.end)
+  }
+
+  claim if result is none {
+    every a in spans {
+      (every b in spans { not spans_cross(a, b) })
+        and every corner in order { not a.passes(position(plan, corner)) }
+    }
+  }
+
   var cut = List<Int>(), next_span = 0
 
   // A crossing also looks like an overlap, and is the more useful one to report. So this waits.
   var first_overlap: Fault? = none
 
-  for corner in order {
+  for passed, corner in order {
+    spec line = line_after(plan, order, passed)
+
+    invariant is_cut(spans, cut, next_span, line) and is_uncrossed(spans, line)
+    invariant every i in 0..passed {
+      every span in spans { not span.passes(position(plan, order[i])) }
+    }
+
     at = plan.corners[corner].at
+    proof corner_is_next_stop(plan, order, spans, passed)
+    proof cut_is_in_order(spans, cut, next_span, line, at)
     low = cut.partition_point(i => turn(spans[i].start, spans[i].end, at) > 0)
     var high = low
     while high < cut.size and turn(spans[cut[high]].start, spans[cut[high]].end, at) == 0 {
+      invariant every j in low..high { spans[cut[j]].end == at and spans[cut[j]].side_of(at) == 0 }
+
       if spans[cut[high]].end != at { return :on_side(corner, spans[cut[high]].side) }
       high += 1
     }
+
+    prove splits_at(spans, cut, at, low, high)
+    proof corner_is_clear(spans, cut, next_span, line, at, low, high)
+    spec old_cut = cut
 
     // The spans that end here give way to those that start here.
     count = end_of_fan(spans, next_span, at) - next_span
     resize_range(edit cut, low, high, count)
     for i in 0..count { cut[low + i] = next_span + i }
+    prove is_next_cut(cut, old_cut, low, high, next_span, count)
 
     for seam in [low, low + count] {
       if not 0 < seam < cut.size { continue }
@@ -97,6 +179,7 @@ fn sweep(plan: Plan, order: [Size], spans: [Span]) -> Fault? {
       }
     }
 
+    proof cut_after_corner(spans, old_cut, next_span, line, at, low, high, count, cut)
     if first_overlap is none {
       inside = if low > 0 { spans[cut[low - 1]].parcel_above() } else { none }
       first_overlap = find_overlap(spans[next_span..next_span + count], inside, corner)
@@ -131,6 +214,11 @@ fn find_overlap(fan: [Span], parcel_below: Size?, corner: Size) -> Fault? {
 
 // Makes the items from low to high into `size` items, for the caller to fill in.
 fn resize_range(edit items: List<Int>, low: Int, high: Int, size: Int) {
+  proved require 0 <= low <= high <= items.size and size >= 0
+  claim items.size == old items.size + low + size - high
+  claim every i in 0..low { items[i] == (old items)[i] }
+  claim every i in low + size..items.size { items[i] == (old items)[i - low - size + high] }
+
   if low + size < high {
     items.remove_range(low + size, high)
   } else if low + size > high {

@@ -14,6 +14,7 @@ pub data PackedMap { bytes: List<u8>, accounts: List<Account> }
 pub fn pack(survey: Survey, limits: Limits) -> PackedMap fails layout.Fault {
   claim fails == (layout.find_fault(survey.plan) is not none)
   claim if succeeds { keeps_promises(survey, limits, packed.decode(result.bytes)) }
+  claim if succeeds { layout.find_fault(packed.decode(result.bytes)) is none }
   claim if succeeds {
     states_areas(result.accounts, survey, limits, packed.decode(result.bytes))
   }

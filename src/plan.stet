@@ -23,16 +23,41 @@ pub fn is_name(name: Str) -> Bool {
 }
 
 pub fn Plan.sides(self) -> List<Side> {
+  claim result == all_sides(self)
+
   var sides = List<Side>()
   for index, parcel in @parcels {
-    for ring in parcel.rings {
+    invariant sides == sides_before(@parcels, index)
+
+    for done, ring in parcel.rings {
+      invariant sides
+        == sides_before(@parcels, index)
+          + parcel.rings[..done].flat_map(each => ring_sides(each, index))
+
+      spec before = sides
       for i, from in ring {
+        invariant sides == before + ring_sides(ring, index)[..i]
+
         sides.push(Side { from, to: next_in(ring, i), parcel: index })
       }
     }
   }
 
   sides
+}
+
+pub spec fn all_sides(plan: Plan) -> [Side] { sides_before(plan.parcels, plan.parcels.size) }
+
+// The sides of the first `count` parcels.
+pub spec fn sides_before(parcels: [Parcel], count: Int) -> [Side] {
+  if count <= 0 or count > min(parcels.size, 1 << 56) { return [] }
+  sides_before(parcels, count - 1)
+    + parcels[count - 1].rings.flat_map(ring => ring_sides(ring, count - 1))
+}
+
+// There's a side from each corner to the next, and from the last back to the first.
+pub spec fn ring_sides(ring: [Size], parcel: Size) -> [Side] {
+  List.filled_by(ring.size, i => Side { from: ring[i], to: ring[(i + 1) % ring.size], parcel })
 }
 
 pub fn next_in(ring: [Size], i: Size) -> Size {

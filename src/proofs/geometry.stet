@@ -2,7 +2,7 @@
 part of geometry
 
 // A point that's on both segments is on both of their lines.
-proof fn meeting_is_on_both_lines(a: Point, b: Point, c: Point, d: Point, places: Places) {
+pub proof fn meeting_is_on_both_lines(a: Point, b: Point, c: Point, d: Point, places: Places) {
   require places.coincide(a, b, c, d)
   claim triangle_area(a, b, c) * (places.whole - places.second)
       + triangle_area(a, b, d) * places.second
@@ -26,7 +26,7 @@ proof fn zero_mean(m: Int, n: Int, part: Int, whole: Int) {
   claim are_opposite(m, n) or (m == 0 and n == 0)
 }
 
-proof fn inner_meeting(a: Point, b: Point, c: Point, d: Point, places: Places) {
+pub proof fn inner_meeting(a: Point, b: Point, c: Point, d: Point, places: Places) {
   require places.coincide(a, b, c, d), places.avoid_ends()
   claim crosses(a, b, c, d)
     or (triangle_area(a, b, c) == 0

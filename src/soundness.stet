@@ -1,0 +1,46 @@
+// What it means for a plan to be a sound division of land. These definitions are only for claims.
+// They try every pair of sides and every point, and use none of the code that checks a plan.
+import ./geometry { Places, Point }
+import ./plan { Plan, Side, all_sides }
+
+pub spec fn position(plan: Plan, corner: Int) -> Point {
+  plan.corners.get(corner)?.at else Point { x: 0, y: 0 }
+}
+
+// Whether these places on two sides are the same point.
+pub spec fn touch_at(plan: Plan, first: Side, second: Side, places: Places) -> Bool {
+  places.coincide(
+    position(plan, first.from),
+    position(plan, first.to),
+    position(plan, second.from),
+    position(plan, second.to),
+  )
+}
+
+// Boundaries never cross. Two sides only touch at a corner that both list, unless they join the
+// same two corners, as neighbors' sides do.
+pub spec fn meets_only_at_corners(plan: Plan) -> Bool {
+  every first in all_sides(plan) {
+    every second in all_sides(plan) {
+      every places: Places {
+        if touch_at(plan, first, second, places) { is_listed_contact(first, second, places) }
+      }
+    }
+  }
+}
+
+pub spec fn is_listed_contact(first: Side, second: Side, places: Places) -> Bool {
+  join_same_corners(first, second)
+    or (corner_at(first, places.first, places.whole) is some(corner)
+      and corner_at(second, places.second, places.whole) == corner)
+}
+
+pub spec fn join_same_corners(first: Side, second: Side) -> Bool {
+  (first.from == second.from and first.to == second.to)
+    or (first.from == second.to and first.to == second.from)
+}
+
+// The corner that's this fraction of the way along a side, if any.
+pub spec fn corner_at(side: Side, part: Int, whole: Int) -> Size? {
+  if part == 0 { side.from } else if part == whole { side.to } else { none }
+}
