@@ -3,7 +3,7 @@
 import ./geometry { Area, Distance }
 import ./layout
 import ./plan { Corner, Plan, parcel_area, true_area }
-import ./soundness { meets_only_at_corners }
+import ./soundness { have_same_neighbors, meets_only_at_corners, neighbors_are_kept }
 import ./survey { Survey }
 import ./tolerance { Tolerance }
 
@@ -24,7 +24,12 @@ pub fn Limits.tolerance_of(self, survey: Survey, parcel: Size) -> Tolerance {
 // Returns an account for each parcel.
 pub fn audit(survey: Survey, limits: Limits, decoded: Plan) -> List<Account> fails Breach {
   claim succeeds == (keeps_limits(survey, limits, decoded) and layout.find_fault(decoded) is none)
-  claim if succeeds { keeps_promises(survey, limits, decoded) }
+  claim if succeeds and meets_only_at_corners(survey.plan) {
+    keeps_promises(survey, limits, decoded)
+  } by {
+    neighbors_are_kept(survey.plan, decoded)
+  }
+
   claim if succeeds { states_areas(result, survey, limits, decoded) }
 
   surveyed = survey.plan
@@ -59,7 +64,9 @@ pub fn audit(survey: Survey, limits: Limits, decoded: Plan) -> List<Account> fai
 }
 
 pub spec fn keeps_promises(survey: Survey, limits: Limits, decoded: Plan) -> Bool {
-  keeps_limits(survey, limits, decoded) and meets_only_at_corners(decoded)
+  keeps_limits(survey, limits, decoded)
+    and meets_only_at_corners(decoded)
+    and have_same_neighbors(survey.plan, decoded)
 }
 
 // Every parcel has the same name and lists the same corners as before, and no corner or area has

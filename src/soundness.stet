@@ -1,5 +1,7 @@
 // What it means for a plan to be a sound division of land. These definitions are only for claims.
 // They try every pair of sides and every point, and use none of the code that checks a plan.
+part proofs/neighbors
+
 import ./geometry { Places, Point }
 import ./plan { Plan, Side, all_sides }
 
@@ -43,4 +45,37 @@ pub spec fn join_same_corners(first: Side, second: Side) -> Bool {
 // The corner that's this fraction of the way along a side, if any.
 pub spec fn corner_at(side: Side, part: Int, whole: Int) -> Size? {
   if part == 0 { side.from } else if part == whole { side.to } else { none }
+}
+
+// Whether two parcels' boundaries have any point in common.
+pub spec fn touch(plan: Plan, one: Size, other: Size) -> Bool {
+  any first in all_sides(plan) {
+    any second in all_sides(plan) {
+      first.parcel == one
+        and second.parcel == other
+        and any places: Places { touch_at(plan, first, second, places) }
+    }
+  }
+}
+
+// Whether they also have a point in common that isn't a corner, as they do if they share a stretch
+// of boundary.
+pub spec fn adjoin(plan: Plan, one: Size, other: Size) -> Bool {
+  any first in all_sides(plan) {
+    any second in all_sides(plan) {
+      first.parcel == one and second.parcel == other and any places: Places {
+        touch_at(plan, first, second, places) and places.avoid_ends()
+      }
+    }
+  }
+}
+
+// Neighbors are judged by where the boundaries are, and not by which corners the parcels list.
+pub spec fn have_same_neighbors(before: Plan, after: Plan) -> Bool {
+  every one: Size {
+    every other: Size {
+      touch(after, one, other) == touch(before, one, other)
+        and adjoin(after, one, other) == adjoin(before, one, other)
+    }
+  }
 }
