@@ -3,7 +3,9 @@
 import ./geometry { Area, Distance }
 import ./layout
 import ./plan { Corner, Plan, parcel_area, true_area }
-import ./soundness { have_same_neighbors, meets_only_at_corners, neighbors_are_kept }
+import ./soundness {
+  has_no_overlap, have_same_neighbors, meets_only_at_corners, neighbors_are_kept,
+}
 import ./survey { Survey }
 import ./tolerance { Tolerance }
 
@@ -66,6 +68,7 @@ pub fn audit(survey: Survey, limits: Limits, decoded: Plan) -> List<Account> fai
 pub spec fn keeps_promises(survey: Survey, limits: Limits, decoded: Plan) -> Bool {
   keeps_limits(survey, limits, decoded)
     and meets_only_at_corners(decoded)
+    and has_no_overlap(decoded)
     and have_same_neighbors(survey.plan, decoded)
 }
 

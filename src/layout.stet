@@ -3,14 +3,17 @@
 // A line sweeps the corners from west to east, and keeps the sides that it cuts in order from south
 // to north. Two sides have to become adjacent in that order before they can cross (Shamos and
 // Hoey). Corners with the same x are taken from south to north, as if the line leaned a little.
-part proofs/spans, proofs/sweep, proofs/ordering
+part proofs/spans, proofs/sweep, proofs/ordering, proofs/overlap
 
 import ./geometry {
   Places, Point, are_opposite, crosses, inner_meeting, meeting_is_on_both_lines, segments_cross,
   triangle_area, turn,
 }
-import ./plan { Plan, Side, all_sides }
-import ./soundness { is_listed_contact, meets_only_at_corners, position, touch_at }
+import ./plan { Plan, Ring, Side, all_sides, ring_sides, sides_before }
+import ./soundness {
+  Spot, east, has_no_overlap, is_listed_contact, meets_only_at_corners, position, runs_east_under,
+  touch_at, winding_number, winding_of,
+}
 
 pub type Fault =
   | same_position(first: Size, second: Size)
@@ -25,7 +28,7 @@ type Span { start: Point, end: Point, side: Side, has_parcel_above: Bool } where
 // Returns none if boundaries only meet at corners that they both list, and no land is in two
 // parcels. Two parcels of such a plan touch exactly where they list the same corners.
 pub fn find_fault(plan: Plan) -> Fault? {
-  claim if result is none { meets_only_at_corners(plan) }
+  claim if result is none { meets_only_at_corners(plan) and has_no_overlap(plan) }
 
   var order: List<Size> = List.filled_by(plan.corners.size, i => i)
   order.sort_by_int(i => plan.corners[i].at.y)
@@ -123,11 +126,12 @@ fn leaves_below(a: Span, b: Span) -> Bool {
 }
 
 fn sweep(plan: Plan, order: [Size], spans: [Span]) -> Fault? {
-  proved require runs_east(plan, order) and are_in_order(spans)
+  proved require runs_east(plan, order) and are_in_order(spans) and are_spans_of(plan, spans)
   proved require every span in spans {
     is_stop(plan, order, span.start) and is_stop(plan, order, span.end)
   }
 
+  claim if result is none { has_no_overlap(plan) }
   claim if result is none {
     every a in spans {
       (every b in spans { not spans_cross(a, b) })
@@ -140,10 +144,15 @@ fn sweep(plan: Plan, order: [Size], spans: [Span]) -> Fault? {
   // A crossing also looks like an overlap, and is the more useful one to report. So this waits.
   var first_overlap: Fault? = none
 
+  proof no_land_beyond(plan, spans, line_after(plan, order, 0))
   for passed, corner in order {
     spec line = line_after(plan, order, passed)
 
     invariant is_cut(spans, cut, next_span, line) and is_uncrossed(spans, line)
+    invariant if first_overlap is none {
+      take_turns(spans_of(spans, cut), none) and has_no_overlap_before(plan, line)
+    }
+
     invariant every i in 0..passed {
       every span in spans { not span.passes(position(plan, order[i])) }
     }
@@ -183,11 +192,16 @@ fn sweep(plan: Plan, order: [Size], spans: [Span]) -> Fault? {
     if first_overlap is none {
       inside = if low > 0 { spans[cut[low - 1]].parcel_above() } else { none }
       first_overlap = find_overlap(spans[next_span..next_span + count], inside, corner)
+      proof no_overlap_up_to_corner(plan, spans, old_cut, next_span, line, at)
+      proof if first_overlap is none {
+        turns_after_corner(plan, spans, old_cut, next_span, line, at, low, high, count, cut)
+      }
     }
 
     next_span += count
   }
 
+  proof no_land_beyond(plan, spans, line_after(plan, order, order.size))
   first_overlap
 }
 
@@ -198,6 +212,8 @@ fn Span.parcel_above(self) -> Size? {
 // Walks north over the spans that start at a corner. Each parcel that it enters has to be left
 // before the next is entered.
 fn find_overlap(fan: [Span], parcel_below: Size?, corner: Size) -> Fault? {
+  claim (result is none) == take_turns(fan, parcel_below)
+
   var inside = parcel_below
   for span in fan {
     if span.has_parcel_above {

@@ -1,9 +1,9 @@
 // What it means for a plan to be a sound division of land. These definitions are only for claims.
 // They try every pair of sides and every point, and use none of the code that checks a plan.
-part proofs/neighbors
+part proofs/examples, proofs/neighbors
 
-import ./geometry { Places, Point }
-import ./plan { Plan, Side, all_sides }
+import ./geometry { Places, Point, max_coordinate }
+import ./plan { Corner, Parcel, Plan, Side, all_sides }
 
 pub spec fn position(plan: Plan, corner: Int) -> Point {
   plan.corners.get(corner)?.at else Point { x: 0, y: 0 }
@@ -79,3 +79,44 @@ pub spec fn have_same_neighbors(before: Plan, after: Plan) -> Bool {
     }
   }
 }
+
+// No land is in two parcels, and no parcel counts any land twice or has a hole outside it.
+pub spec fn has_no_overlap(plan: Plan) -> Bool {
+  every spot: Spot {
+    spot.parts <= 0 or any owner: Size? {
+      every parcel: Size { winding_number(plan, parcel, spot) == Int(owner == parcel) }
+    }
+  }
+}
+
+// Any point, even between whole millimeters. It's at (x / parts, y / parts).
+pub spec data Spot { x: Int, y: Int, parts: Int }
+
+// How many times a parcel's boundary goes around a spot. Coming from the far south, this adds one
+// for each side that leads into the parcel, and takes one off for each that leads out.
+pub spec fn winding_number(plan: Plan, parcel: Size, spot: Spot) -> Int {
+  all_sides(plan).sum(side => if side.parcel == parcel { winding_of(plan, side, spot) } else { 0 })
+}
+
+pub spec fn winding_of(plan: Plan, side: Side, spot: Spot) -> Int {
+  (from, to) = (position(plan, side.from), position(plan, side.to))
+  Int(runs_east_under(from, to, spot)) - Int(runs_east_under(to, from, spot))
+}
+
+pub spec fn runs_east_under(from: Point, to: Point, spot: Spot) -> Bool {
+  east(from) * spot.parts <= spot.east() < east(to) * spot.parts and spot.left_of(from, to) > 0
+}
+
+// This is positive if the spot is to the left of the line from a to b.
+pub spec fn Spot.left_of(self, a: Point, b: Point) -> Int {
+  (b.x - a.x) * (@y - a.y * @parts) - (b.y - a.y) * (@x - a.x * @parts)
+}
+
+// How far east a point is, along an axis that leans very slightly. A winding number is the same
+// from any direction, and from this one no side is seen end on. It puts points in their usual
+// order.
+pub spec fn east(point: Point) -> Int { point.x * lean + point.y }
+
+pub spec fn Spot.east(self) -> Int { @x * lean + @y }
+
+const lean = 4 * max_coordinate

@@ -2,9 +2,6 @@
 // here, and the rest of it only compares numbers.
 part of layout
 
-// How far the leaning line has come when it reaches a point. This puts points in their usual order.
-spec fn east(point: Point) -> Int { point.x * (1 << 42) + point.y }
-
 spec fn Span.width(self) -> Int { east(@end) - east(@start) }
 
 // This is 1 if the point is above the span's line, 0 if it's on it, and -1 if it's below.
@@ -144,4 +141,27 @@ proof fn no_crossing(a: Span, b: Span) {
   gap_is_steady(a, b, east(a.start), east(b.start))
   gap_is_steady(a, b, east(a.end), east(b.end))
   gap_is_steady(a, b, earlier_end(a, b), later_start(a, b))
+}
+
+proof fn order_is_kept_at_spot(a: Span, b: Span, spot: Spot) {
+  require stays_below(a, b), spot.parts > 0
+  require east(a.start) * spot.parts <= spot.east() < east(a.end) * spot.parts
+  require east(b.start) * spot.parts <= spot.east() < east(b.end) * spot.parts
+  claim sign_of(spot.left_of(a.start, a.end)) >= sign_of(spot.left_of(b.start, b.end))
+
+  (above_a, above_b) = (spot.left_of(a.start, a.end), spot.left_of(b.start, b.end))
+  line = if widening(a, b) >= 0 { later_start(a, b) } else { earlier_end(a, b) }
+  gap_at_spot(a, b, spot, line)
+  prove widening(a, b) * (spot.east() - line * spot.parts) >= 0
+  prove gap(a, b, line) * spot.parts >= 0
+  sign_of_product(above_a, b.width())
+  sign_of_product(above_b, a.width())
+}
+
+proof fn gap_at_spot(a: Span, b: Span, spot: Spot, line: Int) {
+  claim spot.left_of(a.start, a.end) * b.width() - spot.left_of(b.start, b.end) * a.width()
+      == gap(a, b, line) * spot.parts + widening(a, b) * (spot.east() - line * spot.parts) by {
+    unfold gap(a, b, line)
+    unfold widening(a, b)
+  }
 }
