@@ -11,8 +11,8 @@ import ./geometry {
 }
 import ./plan { Plan, Ring, Side, all_sides, ring_sides, sides_before }
 import ./soundness {
-  Spot, east, has_no_overlap, is_listed_contact, meets_only_at_corners, position, runs_east_under,
-  touch_at, winding_number, winding_of,
+  Spot, east, has_no_overlap, is_between, is_listed_contact, meets_only_at_corners, position,
+  runs_east_under, touch_at, winding_number, winding_of,
 }
 
 pub type Fault =
@@ -29,6 +29,7 @@ type Span { start: Point, end: Point, side: Side, has_parcel_above: Bool } where
 // parcels. Two parcels of such a plan touch exactly where they list the same corners.
 pub fn find_fault(plan: Plan) -> Fault? {
   claim if result is none { meets_only_at_corners(plan) and has_no_overlap(plan) }
+  claim if result is some(fault) { fault.is_real(plan) }
 
   var order: List<Size> = List.filled_by(plan.corners.size, i => i)
   order.sort_by_int(i => plan.corners[i].at.y)
@@ -53,6 +54,26 @@ pub fn find_fault(plan: Plan) -> Fault? {
   fault = sweep(plan, order, spans)
   proof if fault is none { sides_meet_only_at_corners(plan, order, spans) }
   fault
+}
+
+// A plan is only refused for a meeting that's really there. Of the other two faults this says
+// nothing.
+pub spec fn Fault.is_real(self, plan: Plan) -> Bool {
+  match self {
+    :same_position(first, second) =>
+      first != second and position(plan, first) == position(plan, second)
+    :on_side(corner, side) => all_sides(plan).has(side)
+      and is_between(position(plan, corner), position(plan, side.from), position(plan, side.to))
+    :crossing(first, second) => all_sides(plan).has(first)
+      and all_sides(plan).has(second)
+      and crosses(
+        position(plan, first.from),
+        position(plan, first.to),
+        position(plan, second.from),
+        position(plan, second.to),
+      )
+    :overlap(_, _, _) | :stray_hole(_, _) => true
+  }
 }
 
 // Returns the spans in the order of their starts, and from south to north where they start
@@ -131,6 +152,7 @@ fn sweep(plan: Plan, order: [Size], spans: [Span]) -> Fault? {
     is_stop(plan, order, span.start) and is_stop(plan, order, span.end)
   }
 
+  claim if result is some(fault) { fault.is_real(plan) }
   claim if result is none { has_no_overlap(plan) }
   claim if result is none {
     every a in spans {
@@ -144,11 +166,13 @@ fn sweep(plan: Plan, order: [Size], spans: [Span]) -> Fault? {
   // A crossing also looks like an overlap, and is the more useful one to report. So this waits.
   var first_overlap: Fault? = none
 
+  proof spans_have_sides(plan, spans)
   proof no_land_beyond(plan, spans, line_after(plan, order, 0))
   for passed, corner in order {
     spec line = line_after(plan, order, passed)
 
     invariant is_cut(spans, cut, next_span, line) and is_uncrossed(spans, line)
+    invariant first_overlap is none | some(:overlap(_, _, _) | :stray_hole(_, _))
     invariant if first_overlap is none {
       take_turns(spans_of(spans, cut), none) and has_no_overlap_before(plan, line)
     }
@@ -179,7 +203,11 @@ fn sweep(plan: Plan, order: [Size], spans: [Span]) -> Fault? {
     for i in 0..count { cut[low + i] = next_span + i }
     prove is_next_cut(cut, old_cut, low, high, next_span, count)
 
-    for seam in [low, low + count] {
+    for checked, seam in [low, low + count] {
+      // Without these, the proof takes a much longer search.
+      invariant checked < 1 or is_uncrossed_at(spans, cut, low)
+      invariant checked < 2 or is_uncrossed_at(spans, cut, low + count)
+
       if not 0 < seam < cut.size { continue }
       below = spans[cut[seam - 1]]
       above = spans[cut[seam]]
@@ -213,6 +241,7 @@ fn Span.parcel_above(self) -> Size? {
 // before the next is entered.
 fn find_overlap(fan: [Span], parcel_below: Size?, corner: Size) -> Fault? {
   claim (result is none) == take_turns(fan, parcel_below)
+  claim result is none | some(:overlap(_, _, _) | :stray_hole(_, _))
 
   var inside = parcel_below
   for span in fan {

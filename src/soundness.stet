@@ -2,7 +2,7 @@
 // They try every pair of sides and every point, and use none of the code that checks a plan.
 part proofs/examples, proofs/neighbors
 
-import ./geometry { Places, Point, max_coordinate }
+import ./geometry { Places, Point, are_opposite, max_coordinate, triangle_area }
 import ./plan { Corner, Parcel, Plan, Side, all_sides }
 
 pub spec fn position(plan: Plan, corner: Int) -> Point {
@@ -45,6 +45,11 @@ pub spec fn join_same_corners(first: Side, second: Side) -> Bool {
 // The corner that's this fraction of the way along a side, if any.
 pub spec fn corner_at(side: Side, part: Int, whole: Int) -> Size? {
   if part == 0 { side.from } else if part == whole { side.to } else { none }
+}
+
+// Whether the point is on the segment ab, and isn't one of its ends.
+pub spec fn is_between(point: Point, a: Point, b: Point) -> Bool {
+  triangle_area(a, b, point) == 0 and are_opposite(east(a) - east(point), east(b) - east(point))
 }
 
 // Whether two parcels' boundaries have any point in common.

@@ -157,10 +157,6 @@ spec fn end_at(a: Point, b: Point, part: Int, whole: Int) -> Point? {
   if part == 0 { a } else if part == whole { b } else { none }
 }
 
-spec fn is_between(point: Point, a: Point, b: Point) -> Bool {
-  triangle_area(a, b, point) == 0 and are_opposite(east(a) - east(point), east(b) - east(point))
-}
-
 proof fn only_ends_touch(a: Point, b: Point, c: Point, d: Point, places: Places) {
   require a != b, c != d, places.coincide(a, b, c, d), not crosses(a, b, c, d)
   require not is_between(a, c, d),
@@ -202,4 +198,13 @@ spec fn mean_is_between(m: Int, n: Int, part: Int, whole: Int, mean: Int) -> Boo
 proof fn weighted_mean(m: Int, n: Int, part: Int, whole: Int) {
   require 0 <= part <= whole, whole > 0
   claim mean_is_between(m, n, part, whole, m * (whole - part) + n * part)
+}
+
+proof fn spans_have_sides(plan: Plan, spans: [Span]) {
+  require are_spans_of(plan, spans)
+  claim every span in spans { all_sides(plan).has(span.side) }
+
+  sides = spans.map(span => span.side)
+  permutation_all(sides, all_sides(plan), side => all_sides(plan).has(side))
+  prove every i in 0..spans.size { all_sides(plan).has(sides[i]) }
 }
