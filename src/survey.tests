@@ -1,3 +1,7 @@
+import random
+import ./geometry { max_coordinate }
+import ./tolerance { SixPlaces }
+
 const corners = """
   # A yard with a well in it.
   corner spare 7 7
@@ -74,4 +78,125 @@ test "a damaged survey is read or refused, without a panic" (position: u16, byte
   if byte is some(new) { bytes[index] = new } else { bytes.truncate(index) }
   survey = parse(bytes.utf8_lossy()) catch Mistake(_) { return }
   expect parse(format(survey.plan)).plan == survey.plan
+}
+
+test "a coordinate is read exactly, however it's spelled" {
+  (word, millimeters) = each(
+    ("-0.001", -1),
+    ("-0.5", -500),
+    ("-.5", -500),
+    ("-12.034", -12_034),
+    ("-0", 0),
+    ("+7", 7000),
+    ("007.", 7000),
+    ("1.2300", 1230),
+    ("4.1e6", 4_100_000_000),
+    ("-1000000000", -max_coordinate),
+  )
+  survey = parse("corner a {word} {word}\ncorner b 1 0\ncorner c 0 3\nparcel p: a b c")
+  expect survey.plan.corners[0] == Corner { at: Point { x: millimeters, y: millimeters } }
+}
+
+test "a byte order mark is skipped" {
+  expect parse("\u{feff}{corners}parcel x: a b c") == parse("{corners}parcel x: a b c")
+}
+
+// Writes a survey in any of the ways that README.md allows, and notes what it means.
+type Author {
+  rng: random.Rng,
+  text: Text = "",
+  plan: Plan = Plan { corners: [], parcels: [] },  // Its corners are in the order of their lines.
+  tolerances: List<Tolerance?> = [],
+}
+
+fn Author.pick(edit self, choices: [Str]) -> Text { choices[@rng.below(choices.size)] }
+
+fn Author.write_line(edit self, words: [Text]) {
+  @text.add(@pick(["", "", "\n", "# allow 7%\n", " #hole c0 c1 c2\r\n"]))
+  @text.add(@pick(["", " \t"]))
+  @text.add(words.join(@pick([" ", "  ", "\t"])))
+  @text.add(@pick(["\n", " \n", "\r\n"]))
+}
+
+fn Author.meters(edit self, millimeters: Int) -> Text {
+  sign = if millimeters < 0 { "-" } else { @pick(["", "+"]) }
+  text = "{sign}{millimeters.abs() / 1000}.{(millimeters.abs() % 1000).zero_pad(3)}"
+  if @rng.below(2) == 0 { text } else { text.without_trailing_zeros() }
+}
+
+fn Author.write_corner(edit self, x: Coordinate, y: Coordinate) -> Size {
+  is_fixed = @rng.below(3) == 0
+  var words: List<Text> = ["corner", "c{@plan.corners.size}", @meters(x), @meters(y)]
+  if is_fixed { words.push("fixed") }
+  @write_line(words)
+  @plan.corners.push(Corner { at: Point { x, y }, is_fixed })
+  @plan.corners.size - 1
+}
+
+fn Author.write_ring(edit self, start: [Text], ring: Ring) {
+  var listed = if @rng.below(2) == 0 { copy ring } else { ring[..1] + ring[1..].reversed() }
+  if @rng.below(2) == 0 { listed.push(ring[0]) }
+  @write_line(start + listed.map(corner => "c{corner}"))
+}
+
+// Each parcel is a quadrilateral around the origin, with a corner in each quadrant, and may share
+// those of the parcel before. Reading doesn't look for overlaps.
+fn Author.write_parcel(edit self) {
+  var outline = Ring()
+  for i, (east, north) in [(1, 1), (-1, 1), (-1, -1), (1, -1)] {
+    span = [900, 100_000, max_coordinate - 100][@rng.below(3)]
+    outline.push(
+      if @plan.parcels.last() is some(last) and @rng.below(2) == 0 {
+        last.rings[0][i]
+      } else {
+        @write_corner(east * (100 + @rng.below(span)), north * (100 + @rng.below(span)))
+      }
+    )
+  }
+
+  name = "{@pick(["lot", "hole", "# allow: 1%", "Zoë  fixed"])} {@plan.parcels.size}"
+  @write_ring(["parcel", "{name}:"], outline)
+  var rings: List<Ring> = [outline], tolerance: Tolerance? = none
+  for _ in 0..@rng.below(5) {
+    (x, y) = (@rng.below(20) - 10, @rng.below(20) - 10)
+    if @rng.below(2) == 0 {
+      hole: Ring = [@write_corner(x, y), @write_corner(x, y + 2), @write_corner(x + 3, y)]
+      @write_ring(["hole"], hole)
+      rings.push(hole)
+    } else if tolerance is none {
+      thousandths = @rng.below(100_001)
+      is_share = @rng.below(2) == 0
+      @write_line(["allow", @meters(thousandths) + if is_share { "%" } else { "m2" }])
+      amount = SixPlaces.units(1000 * thousandths)
+      tolerance = if is_share { :percent(amount) } else { :square_meters(amount) }
+    } else {
+      _ = @write_corner(x, y)  // No parcel uses this one.
+    }
+  }
+
+  @plan.parcels.push(Parcel { name, rings })
+  @tolerances.push(tolerance)
+}
+
+test "a survey is read as its author meant it" (seed: u32) {
+  var author = Author { rng: random.new(seed) }
+  for _ in 0..=seed % 6 { author.write_parcel() }
+  survey = parse(author.text)
+
+  var used = List<Size>(), parcels = copy author.plan.parcels
+  for edit parcel in parcels {
+    for edit ring in parcel.rings {
+      for edit corner in ring {
+        used.push_unique(corner)
+        corner = used.find(corner) else panic("it's listed")
+      }
+    }
+  }
+
+  expect survey == Survey {
+    plan: Plan { corners: used.map(corner => author.plan.corners[corner]), parcels },
+    corner_names: used.map(corner => "c{corner}"),
+    tolerances: author.tolerances,
+    unused_corners: author.plan.corners.size - used.size,
+  }
 }
