@@ -1,7 +1,10 @@
 // Reads and writes the survey's text format, which README.md describes.
+part proofs/survey
+
 import ./geometry { Area, Coordinate, Meters, Point }
 import ./plan { Corner, Parcel, Plan, Ring, is_name, ring_area }
 import ./tolerance { Tolerance }
+import ./wording { Sheet, sheet_of, states_corner, states_parcels, states_ring, states_survey }
 
 // The plan has just the corners that parcels use, numbered in the order of their first use.
 pub data Survey {
@@ -26,8 +29,13 @@ type Reader {
 }
 
 pub fn parse(text: Str) -> Survey fails Mistake {
+  claim if succeeds { states_survey(sheet_of(text.lines()), result) }
+
   var reader = Reader {}
-  for line in text.lines() {
+  lines = text.lines()
+  for done, line in lines {
+    invariant reader.has_read(sheet_of(lines[..done]))
+
     reader.line += 1
     reader.read_line(line.trim())
   }
@@ -42,6 +50,10 @@ pub fn parse(text: Str) -> Survey fails Mistake {
 fn Reader.mistake(self, take message: Text) -> Mistake { Mistake { line: @line, message } }
 
 fn Reader.read_line(edit self, line: Str) fails Mistake {
+  claim every sheet: Sheet {
+    if succeeds and (old self).has_read(sheet) { @has_read(sheet.with_line(line)) }
+  }
+
   keyword = line.words().first() else return
   rest = line[keyword.size..].trim()
   match keyword {
@@ -55,6 +67,10 @@ fn Reader.read_line(edit self, line: Str) fails Mistake {
 }
 
 fn Reader.read_corner(edit self, text: Str) fails Mistake {
+  claim every sheet: Sheet {
+    if succeeds and (old self).has_read(sheet) { @has_read(sheet.with_corner(text)) }
+  }
+
   words = text.words().list()
   is_fixed = words.size == 4 and words[3] == "fixed"
   if words.size != 3 and not is_fixed {
@@ -76,6 +92,10 @@ fn Reader.coordinate(self, word: Str) -> Coordinate fails Mistake {
 }
 
 fn Reader.read_parcel(edit self, text: Str) fails Mistake {
+  claim every sheet: Sheet {
+    if succeeds and (old self).has_read(sheet) { @has_read(sheet.with_parcel(text)) }
+  }
+
   (label, some(corners)) = text.cut_last(':') else fail @mistake("expected parcel NAME: CORNERS")
   name = label.trim()
   if not is_name(name) {
@@ -90,6 +110,10 @@ fn Reader.read_parcel(edit self, text: Str) fails Mistake {
 }
 
 fn Reader.read_hole(edit self, text: Str) fails Mistake {
+  claim every sheet: Sheet {
+    if succeeds and (old self).has_read(sheet) { @has_read(sheet.with_hole(text)) }
+  }
+
   if @parcels.is_empty() { fail @mistake("a hole has to follow its parcel") }
   hole = @ring(text, is_hole: true)
   @last_parcel_area += ring_area(@corners, hole)
@@ -98,6 +122,10 @@ fn Reader.read_hole(edit self, text: Str) fails Mistake {
 }
 
 fn Reader.read_tolerance(edit self, text: Str) fails Mistake {
+  claim every sheet: Sheet {
+    if succeeds and (old self).has_read(sheet) { @has_read(sheet.with_allowance(text)) }
+  }
+
   last = @tolerances.last() else fail @mistake("an allowance has to follow its parcel")
   if last is not none { fail @mistake("this parcel already has an allowance") }
   tolerance = Tolerance.read(text) else fail @mistake("an allowance {Tolerance.misfit}")
@@ -106,8 +134,16 @@ fn Reader.read_tolerance(edit self, text: Str) fails Mistake {
 
 // Reads corners in either direction, and turns the ring so that its parcel is on its left.
 fn Reader.ring(self, text: Str, is_hole: Bool) -> Ring fails Mistake {
+  claim if succeeds and @knows_its_corners() {
+    states_ring(text.word_list(), result, @corner_names)
+  }
+
   var ring = Ring()
+  spec words = text.word_list()
   for name in text.words() {
+    invariant ring.size <= words.size and _rest.remaining() == words[ring.size..]
+    invariant every i, corner in ring { @corner_by_name.get(words[i]) == corner }
+
     ring.push(@corner_by_name.get(name) else fail @mistake("no earlier line gives corner {name}"))
   }
 
@@ -127,34 +163,77 @@ fn Reader.ring(self, text: Str, is_hole: Bool) -> Ring fails Mistake {
     fail @mistake("the boundary encloses no area, or crosses itself")
   }
 
-  if (area < 0) != is_hole { ring[1..].reverse() }
+  prove if @knows_its_corners() {
+    every i, corner in ring {
+      corner < @corner_names.size and @corner_names[corner] == words[i]
+    }
+  }
+
+  prove if @knows_its_corners() {
+    words.size == ring.size or (words.size == ring.size + 1 and words[ring.size] == words[0])
+  }
+
+  spec listed = ring
+  if (area < 0) != is_hole {
+    ring[1..].reverse()
+    prove every i in 0..ring.size {
+      ring[i] == listed[if i == 0 { 0 } else { ring.size - i }]
+    }
+  }
+
   ring
 }
 
 // Renumbers the corners by their first use, which lets a packed map leave those numbers out.
 fn Reader.finish(take self) -> Survey {
-  var parcels = take @parcels, corners = List<Corner>(), corner_names = List<Text>()
-  var new_index: List<Size?> = List.filled(@corners.size, none)
-  for edit parcel in parcels {
-    for edit ring in parcel.rings {
-      for edit corner in ring {
-        index = new_index[corner] else corners.size
-        if index == corners.size {
-          new_index[corner] = index
-          corners.push(@corners[corner])
-          corner_names.push(@corner_names[corner])
-        }
+  claim every sheet: Sheet {
+    if (old self).has_read(sheet) { states_survey(sheet, result) }
+  }
 
-        corner = index
+  var parcels = take @parcels, used = List<Size>()
+  var new_index: List<Size?> = List.filled(@corners.size, none)
+  for parcel in parcels {
+    invariant are_inverses(used, new_index)
+
+    for ring in parcel.rings {
+      invariant are_inverses(used, new_index)
+
+      for corner in ring {
+        invariant are_inverses(used, new_index)
+
+        if new_index[corner] is not none { continue }
+        new_index[corner] = used.size
+        used.push(corner)
       }
     }
   }
 
+  spec as_read = parcels
+  for done, edit parcel in parcels {
+    invariant every i in 0..done { is_renumbered(as_read[i], parcels[i], new_index) }
+
+    renumber(edit parcel, new_index)
+  }
+
   Survey {
-    unused_corners: @corners.size - corners.size,
-    plan: Plan { corners, parcels },
-    corner_names,
+    unused_corners: @corners.size - used.size,
+    plan: Plan { corners: used.map(corner => @corners[corner]), parcels },
+    corner_names: used.map(corner => @corner_names[corner]),
     tolerances: take @tolerances,
+  }
+}
+
+fn renumber(edit parcel: Parcel, new_index: [Size?]) {
+  claim is_renumbered(old parcel, parcel, new_index)
+
+  for edit ring in parcel.rings { renumber_ring(edit ring, new_index) }
+}
+
+fn renumber_ring(edit ring: Ring, new_index: [Size?]) {
+  claim is_renumbered_ring(old ring, ring, new_index)
+
+  for edit corner in ring {
+    corner = new_index[corner] else panic("a parcel uses this corner")
   }
 }
 

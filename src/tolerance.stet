@@ -20,12 +20,25 @@ pub Tolerance is FromText {
   misfit = "must be a share up to 100%, such as 0.1%, or an area, such as 2.5m2"
 
   fn read(text: Str) -> Tolerance? {
+    claim if result is some(tolerance) { tolerance.is_written_as(text) }
+
     if text.strip_suffix("%") is some(number) {
       return :percent(try Percent.of(try SixPlaces.read(number)))
     }
 
     :square_meters(try SquareMeters.of(try SixPlaces.read(try text.strip_suffix("m2"))))
   }
+}
+
+pub spec fn Tolerance.is_written_as(self, text: [u8]) -> Bool {
+  match self {
+    :percent(share) => text.ends_with("%") and is_number(text[..text.size - 1], share)
+    :square_meters(area) => text.ends_with("m2") and is_number(text[..text.size - 2], area)
+  }
+}
+
+spec fn is_number(text: [u8], number: SixPlaces) -> Bool {
+  text.size <= 1 << 48 and is_utf8(text) and SixPlaces.read(text) == number
 }
 
 // Returns the largest error that a parcel of this area may have.
