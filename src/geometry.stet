@@ -89,8 +89,13 @@ pub fn Point.is_within(self, distance: Distance, other: Point) -> Bool {
 
 // Returns the exact area in square meters, which takes seven decimal places.
 pub fn square_meters(area: Area) -> Text {
+  claim result == in_square_meters(area)
+
   sign = if area < 0 { "-" } else { "" }
   whole = area.abs() / 2_000_000
   fraction = Int(area.abs() % 2_000_000) * 5
   "{sign}{whole}.{fraction.zero_pad(7)}"
 }
+
+// Half of a square millimeter is 0.0000005 square meters.
+pub spec fn in_square_meters(area: Int) -> [u8] { fixed_point_text(5 * area, 7) }
