@@ -168,8 +168,10 @@ test "malformed contents are refused even with the right checksum" {
     header + "1 1 1 1   00001 1   01",  // There's no fifth kind of corner.
     header + "1 001 1 1   01 01",  // No grid is two levels finer.
     header + "1 1 {"0".repeat(41)}1{"0".repeat(40)} 1   01 01",  // The corner is too far out.
-    "111111 1",  // There's no level 63.
-    "100000 01  1 01 01010000  1  1" + triangle,  // The name is a line feed.
+    // At level 40, 2^29 steps don't even fit in 64 bits.
+    "000101 01  1 01 10000010  1  1   1 1 {"0".repeat(31)}1{"0".repeat(30)} 1   01 01",
+    "111111 1",                                    // There's no level 63.
+    "100000 01  1 01 01010000  1  1" + triangle,   // The name is a line feed.
     "100000 01  01 01 10000010  1  1" + triangle,  // There's no earlier name to share a byte with.
   )
   expect decode(file_of(bits)) fails Damage.malformed

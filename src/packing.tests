@@ -103,6 +103,14 @@ test "a corner that was held back returns to a coarse grid if it can" {
   expect pack_and_check(survey, :percent(0), 500).corners[2].at == Point { x: 4608, y: 10_240 }
 }
 
+test "a move whose error is too small for floats to see is taken back" {
+  // Moving c to the origin changes the area by half a square millimeter. That's the difference of
+  // two products near 10^17.
+  corners = "corner a -500000000 -900000000 fixed\ncorner b 500010000.001 100000000.001 fixed\n"
+  survey = parse("{corners}corner c -100.001 -100\nparcel continent: a b c")
+  expect pack_and_check(survey, :percent(0), 200_000) == survey.plan
+}
+
 test "the statement is exact, and a name can't break it or run as a formula" {
   parcels = [Parcel { name: "Ito, north", rings: [] }, Parcel { name: "=1", rings: [] }]
   account = Account { surveyed: 4_000_000, decoded: 3_999_999, allowed_error: 4_000 }
