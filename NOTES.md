@@ -14,9 +14,10 @@
 5. The statement gives the areas of the map that the phone really decodes.
 6. Every sound survey gets a map, however tight its allowances.
 7. A damaged map is refused, and never crashes its reader.
+8. A map that's already on a phone stays readable, and a viewer that's already there can read new maps.
 
 ## Other rules
-- A coordinate with more than 3 decimals is refused, and never rounded. So is one beyond a million kilometers, which keeps the arithmetic exact.
+- A coordinate that isn't a whole number of millimeters is refused, and never rounded. So is one beyond a million kilometers, which keeps the arithmetic exact. Trailing zeros and exponents are accepted, as in 1.2300 and 4.1e6.
 - A corner that lies exactly on another parcel's side is refused until that parcel lists it too. Two corners in one place are refused, and not merged.
 - Parcels that are close but share no corner aren't neighbors, and a gap always stays between them.
 - A hole may touch its outline or another hole at a corner, but not along a side. Give two enclaves that adjoin as one hole.
