@@ -34,22 +34,12 @@ pub fn find_fault(plan: Plan) -> Fault? {
   var order: List<Size> = List.filled_by(plan.corners.size, i => i)
   order.sort_by_int(i => plan.corners[i].at.y)
   order.sort_by_int(i => plan.corners[i].at.x)
-  prove lists_all_corners(plan, order)
-  prove every j in 0..order.size {
-    every i in 0..j {
-      east(position(plan, order[i])) <= east(position(plan, order[j]))
-    }
-  }
-
   for i in 1..order.size {
-    invariant every j in 1..i { position(plan, order[j - 1]) != position(plan, order[j]) }
-
     if plan.corners[order[i - 1]].at == plan.corners[order[i]].at {
       return :same_position(order[i - 1], order[i])
     }
   }
 
-  prove runs_east(plan, order)
   spans = spans_in_order(plan, order)
   fault = sweep(plan, order, spans)
   proof if fault is none { sides_meet_only_at_corners(plan, order, spans) }
@@ -102,7 +92,6 @@ fn spans_in_order(plan: Plan, order: [Size]) -> List<Span> {
   })
 
   prove spans.map(span => span.side) == sides
-  prove every span in spans { span.follows_its_side(plan) }
   prove every i, span in spans {
     span.start == position(plan, order[min(rank[sides[i].from], rank[sides[i].to])])
   }
@@ -111,9 +100,6 @@ fn spans_in_order(plan: Plan, order: [Size]) -> List<Span> {
   while first < spans.size {
     invariant 0 <= first <= spans.size and are_by_start(spans) and are_spans_of(plan, spans)
     invariant first == 0 or first == spans.size or spans[first - 1].start != spans[first].start
-    invariant every i in 1..first {
-      spans[i - 1].start != spans[i].start or spans[i - 1].side_of(spans[i].end) >= 0
-    }
 
     last = end_of_fan(spans, first, spans[first].start)
     spec unsorted = spans

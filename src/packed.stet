@@ -221,9 +221,6 @@ fn read_stream(stream: [u8]) -> Plan {
   main_level = Level.of(input.unsigned(6)) else fail Damage.malformed
   var decoder = Decoder { input, main_level }, parcels = List<Parcel>(), name = ""
   for _ in 0..decoder.codes.parcels.read(edit decoder.input) {
-    invariant decoder.trail.is_within(decoder.corners.size)
-    invariant every parcel in parcels { can_draw(parcel, decoder.corners.size) }
-
     name = decoder.read_name(name)
     var rings = List<Ring>()
     for _ in 0..=decoder.codes.holes.read(edit decoder.input) { rings.push(decoder.read_ring()) }

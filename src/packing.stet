@@ -52,8 +52,6 @@ pub fn statement(parcels: [Parcel], accounts: [Account]) -> Text {
 
   var text: Text = heading
   for i, account in accounts {
-    invariant text == heading.bytes + rows(parcels, accounts, i)
-
     text.add(name_cell(parcels[i].name))
     change = account.decoded - account.surveyed
     for area in [account.surveyed, account.decoded, change, account.allowed_error] {

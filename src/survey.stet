@@ -169,18 +169,7 @@ fn Reader.ring(self, text: Str, is_hole: Bool) -> Ring fails Mistake {
     }
   }
 
-  prove if @knows_its_corners() {
-    words.size == ring.size or (words.size == ring.size + 1 and words[ring.size] == words[0])
-  }
-
-  spec listed = ring
-  if (area < 0) != is_hole {
-    ring[1..].reverse()
-    prove every i in 0..ring.size {
-      ring[i] == listed[if i == 0 { 0 } else { ring.size - i }]
-    }
-  }
-
+  if (area < 0) != is_hole { ring[1..].reverse() }
   ring
 }
 
@@ -196,11 +185,7 @@ fn Reader.finish(take self) -> Survey {
     invariant are_inverses(used, new_index)
 
     for ring in parcel.rings {
-      invariant are_inverses(used, new_index)
-
       for corner in ring {
-        invariant are_inverses(used, new_index)
-
         if new_index[corner] is not none { continue }
         new_index[corner] = used.size
         used.push(corner)

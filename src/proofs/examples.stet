@@ -33,7 +33,6 @@ pub proof fn a_parcel_inside_another_overlaps_it() {
   spec plan = two_triangles(Point { x: 1, y: 1 }, Point { x: 2, y: 1 }, Point { x: 1, y: 2 })
   claim not has_no_overlap(plan)
 
-  sides_of_two_triangles(Point { x: 1, y: 1 }, Point { x: 2, y: 1 }, Point { x: 1, y: 2 })
   spot = Spot { x: 4, y: 4, parts: 3 }
   prove winding_number(plan, 0, spot) == 1 and winding_number(plan, 1, spot) == 1
 }

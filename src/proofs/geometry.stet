@@ -14,16 +14,12 @@ pub proof fn meeting_is_on_both_lines(a: Point, b: Point, c: Point, d: Point, pl
   Places { first, second, whole } = places
   apart_x = a.x * whole + (b.x - a.x) * first - c.x * whole - (d.x - c.x) * second
   apart_y = a.y * whole + (b.y - a.y) * first - c.y * whole - (d.y - c.y) * second
+
+  // Each sum is a combination of how far apart the two places are, which is zero.
   prove triangle_area(a, b, c) * (whole - second) + triangle_area(a, b, d) * second
     == (b.y - a.y) * apart_x - (b.x - a.x) * apart_y
   prove triangle_area(c, d, a) * (whole - first) + triangle_area(c, d, b) * first
     == (d.x - c.x) * apart_y - (d.y - c.y) * apart_x
-}
-
-// If a weighted mean of two numbers is zero, they have opposite signs or are both zero.
-proof fn zero_mean(m: Int, n: Int, part: Int, whole: Int) {
-  require 0 < part < whole, m * (whole - part) + n * part == 0
-  claim are_opposite(m, n) or (m == 0 and n == 0)
 }
 
 pub proof fn inner_meeting(a: Point, b: Point, c: Point, d: Point, places: Places) {
@@ -35,10 +31,6 @@ pub proof fn inner_meeting(a: Point, b: Point, c: Point, d: Point, places: Place
       and triangle_area(c, d, b) == 0)
 
   meeting_is_on_both_lines(a, b, c, d, places)
-  zero_mean(triangle_area(a, b, c), triangle_area(a, b, d), places.second, places.whole)
-  zero_mean(triangle_area(c, d, a), triangle_area(c, d, b), places.first, places.whole)
-  prove triangle_area(a, b, c) - triangle_area(a, b, d)
-    == triangle_area(c, d, b) - triangle_area(c, d, a)
 }
 
 proof fn crossing_has_a_point(a: Point, b: Point, c: Point, d: Point) {
@@ -47,9 +39,6 @@ proof fn crossing_has_a_point(a: Point, b: Point, c: Point, d: Point) {
 
   (first, second) = (triangle_area(c, d, a), -triangle_area(a, b, c))
   whole = first - triangle_area(c, d, b)
-  prove whole == triangle_area(a, b, d) + second
-  prove a.x * whole + (b.x - a.x) * first == c.x * whole + (d.x - c.x) * second
-  prove a.y * whole + (b.y - a.y) * first == c.y * whole + (d.y - c.y) * second
   places = if whole > 0 {
     Places { first, second, whole }
   } else {

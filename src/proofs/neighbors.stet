@@ -23,7 +23,6 @@ proof fn neighbor_is_kept(before: Plan, after: Plan, one: Size, other: Size) {
   claim if touch(before, one, other) { touch(after, one, other) }
   claim if adjoin(before, one, other) { adjoin(after, one, other) }
 
-  prove all_sides(after) == all_sides(before)
   prove every first in all_sides(before) {
     every second in all_sides(before) {
       every places: Places {

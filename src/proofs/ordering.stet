@@ -30,12 +30,6 @@ proof fn fan_can_be_sorted(fan: [Span], start: Point) {
   claim is_strict_weak_order(fan, (a, b) => leaves_below(a, b))
 
   prove every a in fan {
-    every b in fan { not (leaves_below(a, b) and leaves_below(b, a)) }
-  } by {
-    angles_are_ordered(a, b, b)
-  }
-
-  prove every a in fan {
     every b in fan {
       every c in fan {
         not leaves_below(a, c) or leaves_below(a, b) or leaves_below(b, c)
@@ -58,8 +52,6 @@ proof fn angles_are_ordered(a: Span, b: Span, c: Span) {
   ac = triangle_area(a.start, a.end, c.end)
   prove ac * b.width() == ab * c.width() + bc * a.width()
   sign_of_product(ac, b.width())
-  sign_of_product(ab, c.width())
-  sign_of_product(bc, a.width())
 }
 
 // Sorting one fan leaves each span's start where it was, and loses no span.
@@ -77,12 +69,7 @@ proof fn fan_was_sorted(
   claim every i in 0..after.size { after[i].start == before[i].start }
   claim are_spans_of(plan, after)
 
-  permutation_all(after[first..last], before[first..last], span => span.start == start)
-  prove after == before[..first] + after[first..last] + before[last..]
-  prove before == before[..first] + before[first..last] + before[last..]
   prove is_permutation(after, before)
-  permutation_all(after, before, span => span.follows_its_side(plan))
-  permutation_map(after, before, span => span.side)
 }
 
 // What the sweep finds of every two spans is true of every two sides.
@@ -111,10 +98,8 @@ proof fn sides_meet_only_at_corners(plan: Plan, order: [Size], spans: [Span]) {
         and order.has(second.from)
         and order.has(second.to)
       spans_touch_at_ends(plan, a, b, places)
-      same_place_same_corner(plan, order, first.from, second.from)
       same_place_same_corner(plan, order, first.from, second.to)
       same_place_same_corner(plan, order, first.to, second.from)
-      same_place_same_corner(plan, order, first.to, second.to)
     }
   }
 }
@@ -169,7 +154,6 @@ proof fn only_ends_touch(a: Point, b: Point, c: Point, d: Point, places: Places)
   meeting_is_on_both_lines(a, b, c, d, places)
   if places.avoid_ends() { inner_meeting(a, b, c, d, places) }
   met = east(a) * (whole - first) + east(b) * first
-  prove met == east(c) * (whole - second) + east(d) * second
   prove every end in [a, b, c, d] {
     mean_is_between(east(a) - east(end), east(b) - east(end), first, whole, met - east(end) * whole)
       and mean_is_between(
@@ -203,8 +187,4 @@ proof fn weighted_mean(m: Int, n: Int, part: Int, whole: Int) {
 proof fn spans_have_sides(plan: Plan, spans: [Span]) {
   require are_spans_of(plan, spans)
   claim every span in spans { all_sides(plan).has(span.side) }
-
-  sides = spans.map(span => span.side)
-  permutation_all(sides, all_sides(plan), side => all_sides(plan).has(side))
-  prove every i in 0..spans.size { all_sides(plan).has(sides[i]) }
 }

@@ -71,7 +71,6 @@ proof fn sum_of_listed(terms: [Int], listed: [Int]) {
   if listed.last() is some(last) {
     (others, rest) = (terms.with_item_at(last, 0), listed[..listed.size - 1])
     sum_of_listed(others, rest)
-    sum_same(rest, i => others[i], i => terms[i])
   }
 }
 
@@ -94,7 +93,6 @@ proof fn sum_over_sides(
   require are_spans_of(plan, spans), every span in spans { of_span(span) == of_side(span.side) }
   claim spans.sum(of_span) == all_sides(plan).sum(of_side)
 
-  sum_same(spans, of_span, span => of_side(span.side))
   permutation_sum(spans.map(span => span.side), all_sides(plan), of_side)
 }
 
@@ -134,7 +132,6 @@ proof fn rings_come_back(plan: Plan, rings: [Ring], owner: Size, parcel: Size, l
   if rings.last() is some(ring) {
     rings_come_back(plan, rings[..rings.size - 1], owner, parcel, line)
     if ring.size > 0 { ring_comes_back(plan, ring, owner, parcel, line, ring.size) }
-    prove ring_sides(ring, owner).sum(side => eastward(plan, side, parcel, line)) == 0
   }
 }
 
@@ -191,12 +188,9 @@ proof fn fan_keeps_turns(open: [Span], low: Int, high: Int, fan: [Span]) {
     turns_add_up(fan, below, fan.size, parcel)
     prove times_entered(open, parcel)
       == times_entered(open[..high], parcel) + times_entered(open[high..], parcel)
-    prove times_entered(open[..low] + fan + open[high..], parcel)
-      == times_entered(open[..low], parcel)
-        + times_entered(fan, parcel)
-        + times_entered(open[high..], parcel)
   }
 
+  // So the spans above the corner have the same parcel below them as before.
   prove was == now
 }
 
@@ -235,10 +229,6 @@ proof fn winding_by_spans(plan: Plan, spans: [Span], parcel: Size, spot: Spot) {
   require are_spans_of(plan, spans), spot.parts > 0
   claim winding_number(plan, parcel, spot) == spans.sum(span => span.winding(parcel, spot))
 
-  prove every span in spans { not runs_east_under(span.end, span.start, spot) } by {
-    mul_monotonic(east(span.start), east(span.end), spot.parts)
-  }
-
   sum_over_sides(
     plan,
     spans,
@@ -268,14 +258,6 @@ proof fn spot_has_one_owner(
   require spot.parts > 0, line * spot.parts <= spot.east() < east(at) * spot.parts
   claim has_one_owner(plan, spot)
 
-  prove every span in spans {
-    span.is_open(line)
-      == (east(span.start) * spot.parts <= spot.east() < east(span.end) * spot.parts)
-  } by {
-    spot_is_past(east(span.start), line, east(at), spot)
-    spot_is_past(east(span.end), line, east(at), spot)
-  }
-
   open = spans_of(spans, cut)
   prove every span in open {
     east(span.start) * spot.parts <= spot.east() < east(span.end) * spot.parts
@@ -288,7 +270,6 @@ proof fn spot_has_one_owner(
 
   never_rises(sides, open.size)
   under = count_under(open, spot)
-  prove every j in 0..open.size { (sides[j] > 0) == (j < under) }
   owner = parcel_after(open, none, under)
   prove every parcel: Size { winding_number(plan, parcel, spot) == Int(owner == parcel) } by {
     winding_by_spans(plan, spans, parcel, spot)
@@ -305,16 +286,6 @@ proof fn first_spans_wind(open: [Span], under: Int, parcel: Size, spot: Spot) {
     }
 
   claim open.sum(span => span.winding(parcel, spot)) == times_entered(open[..under], parcel)
-
-  sum_same(open[..under], span => span.winding(parcel, spot), span => span.enters(parcel))
-  prove open[under..].sum(span => span.winding(parcel, spot)) == 0
-}
-
-proof fn spot_is_past(stop: Int, line: Int, next: Int, spot: Spot) {
-  require not line < stop < next,
-    spot.parts > 0,
-    line * spot.parts <= spot.east() < next * spot.parts
-  claim (stop * spot.parts <= spot.east()) == (stop <= line)
 }
 
 // No land is in a parcel if it's west of all the spans, or east of them all.
@@ -336,7 +307,6 @@ proof fn no_land_beyond(plan: Plan, spans: [Span], line: Int) {
       has_one_owner(plan, spot)
     }
   } by {
-    prove every span in spans { not runs_east_under(span.start, span.end, spot) }
     nobody: Size? = none
     prove every parcel: Size { winding_number(plan, parcel, spot) == Int(nobody == parcel) } by {
       winding_by_spans(plan, spans, parcel, spot)

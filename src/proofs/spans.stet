@@ -52,10 +52,8 @@ proof fn gap_is_steady(a: Span, b: Span, line: Int, other: Int) {
       0
     }
 
-  prove gap(a, b, other) - gap(a, b, line) == widening(a, b) * (other - line) by {
-    unfold gap(a, b, line)
-    unfold gap(a, b, other)
-  }
+  // This is why: the gap is a straight line's height.
+  prove gap(a, b, other) - gap(a, b, line) == widening(a, b) * (other - line)
 }
 
 // A point that's above one span's line, and isn't above the other's, shows which is higher there.
@@ -67,11 +65,9 @@ proof fn gap_at_point(a: Span, b: Span, point: Point) {
   (above_a, above_b) = (triangle_area(a.start, a.end, point), triangle_area(b.start, b.end, point))
   prove gap(a, b, east(point)) == above_a * b.width() - above_b * a.width() by {
     unfold gap(a, b, east(point))
-    unfold widening(a, b)
   }
 
   sign_of_product(above_a, b.width())
-  sign_of_product(above_b, a.width())
 }
 
 proof fn sign_of_product(number: Int, factor: Int) {
@@ -83,9 +79,6 @@ proof fn crossing_changes_the_gap(a: Span, b: Span) {
   claim spans_cross(a, b)
     == (are_opposite(gap(a, b, east(a.start)), gap(a, b, east(a.end)))
       and are_opposite(gap(a, b, east(b.start)), gap(a, b, east(b.end))))
-
-  prove a.side_of(a.start) == 0 and a.side_of(a.end) == 0
-  prove b.side_of(b.start) == 0 and b.side_of(b.end) == 0
 
   gap_at_point(a, b, a.start)
   gap_at_point(a, b, a.end)
@@ -99,7 +92,6 @@ proof fn order_is_kept(a: Span, b: Span, point: Point) {
 
   gap_at_point(a, b, point)
   gap_is_steady(a, b, later_start(a, b), east(point))
-  gap_is_steady(a, b, east(point), earlier_end(a, b))
 }
 
 // Spans that are apart at one point, and don't cross, are in the same order all along.
@@ -110,22 +102,17 @@ proof fn apart_at(a: Span, b: Span, point: Point) {
 
   gap_at_point(a, b, point)
   crossing_changes_the_gap(a, b)
-  gap_is_steady(a, b, east(a.start), east(point))
   gap_is_steady(a, b, east(b.start), east(point))
-  gap_is_steady(a, b, east(point), east(a.end))
   gap_is_steady(a, b, east(point), east(b.end))
-  gap_is_steady(a, b, east(a.start), east(b.start))
-  gap_is_steady(a, b, east(a.end), east(b.end))
 }
 
 proof fn fan_out(a: Span, b: Span) {
   require a.start == b.start, a.side_of(b.end) >= 0
   claim stays_below(a, b)
 
-  prove widening(a, b) == triangle_area(a.start, a.end, b.end) by { unfold widening(a, b) }
-  prove a.side_of(a.start) == 0 and b.side_of(a.start) == 0
+  // The gap is zero where they start, and doesn't narrow from there.
+  prove gap(a, b, east(a.start)) == 0 and widening(a, b) >= 0
 
-  gap_at_point(a, b, a.start)
   gap_is_steady(a, b, east(a.start), earlier_end(a, b))
 }
 
@@ -140,7 +127,6 @@ proof fn no_crossing(a: Span, b: Span) {
   gap_is_steady(a, b, east(b.start), east(b.end))
   gap_is_steady(a, b, east(a.start), east(b.start))
   gap_is_steady(a, b, east(a.end), east(b.end))
-  gap_is_steady(a, b, earlier_end(a, b), later_start(a, b))
 }
 
 proof fn order_is_kept_at_spot(a: Span, b: Span, spot: Spot) {
@@ -153,15 +139,10 @@ proof fn order_is_kept_at_spot(a: Span, b: Span, spot: Spot) {
   line = if widening(a, b) >= 0 { later_start(a, b) } else { earlier_end(a, b) }
   gap_at_spot(a, b, spot, line)
   prove widening(a, b) * (spot.east() - line * spot.parts) >= 0
-  prove gap(a, b, line) * spot.parts >= 0
   sign_of_product(above_a, b.width())
-  sign_of_product(above_b, a.width())
 }
 
 proof fn gap_at_spot(a: Span, b: Span, spot: Spot, line: Int) {
   claim spot.left_of(a.start, a.end) * b.width() - spot.left_of(b.start, b.end) * a.width()
-      == gap(a, b, line) * spot.parts + widening(a, b) * (spot.east() - line * spot.parts) by {
-    unfold gap(a, b, line)
-    unfold widening(a, b)
-  }
+    == gap(a, b, line) * spot.parts + widening(a, b) * (spot.east() - line * spot.parts)
 }

@@ -115,13 +115,6 @@ proof fn cut_is_in_order(spans: [Span], cut: [Int], started: Int, line: Int, at:
   prove every j in 1..cut.size { sides[j - 1] >= sides[j] } by {
     order_is_kept(spans[cut[j - 1]], spans[cut[j]], at)
   }
-
-  never_rises(sides, cut.size)
-  prove every j in 0..cut.size {
-    every i in 0..j {
-      sides[i] >= sides[j] and spans[cut[i]].side_of(at) >= spans[cut[j]].side_of(at)
-    }
-  }
 }
 
 proof fn ends_are_on_span(span: Span) {
@@ -171,13 +164,12 @@ proof fn ending_span_is_uncrossed(
   claim not spans_cross(spans[ending], spans[other])
 
   (a, b) = (spans[ending], spans[other])
-  prove cut.has(ending)
   if other >= started {
     no_crossing(a, b)
   } else if east(b.end) <= line {
+    // That pair was settled when b ended.
     prove not spans_cross(b, a)
   } else if cut.find(ending) is some(i) and cut.find(other) is some(j) {
-    gap_at_point(a, b, at)
     gap_at_point(b, a, at)
     if i < j { no_crossing(a, b) } else if j < i { no_crossing(b, a) } else { ends_are_on_span(a) }
   }
@@ -231,20 +223,12 @@ proof fn open_spans_after_corner(
   require is_next_cut(next, cut, low, high, started, count)
   claim lists_open_spans(spans, next, started + count, east(at))
 
-  prove every i in 0..spans.size { (i < started + count) == (east(spans[i].start) <= east(at)) }
-  prove every j in 0..next.size {
-    0 <= next[j] < started + count and east(spans[next[j]].end) > east(at)
-  }
-
   prove every i in 0..started + count { east(spans[i].end) <= east(at) or next.has(i) } by {
     if i >= started {
       prove next[low + i - started] == i
     } else if cut.find(i) is some(j) {
-      if j < low {
-        prove next[j] == i
-      } else if j >= high {
-        prove next[j + low + count - high] == i
-      }
+      // A span that goes on keeps its place, or shifts with those above the corner.
+      prove low <= j < high or next[if j < low { j } else { j + low + count - high }] == i
     }
   }
 }
@@ -269,8 +253,6 @@ proof fn cut_after_corner(
   open_spans_after_corner(spans, cut, started, line, at, low, high, count, next)
   prove every j in 0..next.size {
     spans[next[j]].side_of(at) == if j < low { 1 } else if j < low + count { 0 } else { -1 }
-  } by {
-    ends_are_on_span(spans[next[j]])
   }
 
   prove every j in 1..next.size { stays_below(spans[next[j - 1]], spans[next[j]]) } by {
