@@ -113,6 +113,18 @@ test "a bad survey is refused, and the old map stays" with scenarios {
   })
 }
 
+test "a monument that's on a boundary has to be listed there" with scenarios {
+  with_tool(() => {
+    write_file("at_corner", two_fields + "corner stone 39.871 50.207 fixed")
+    expect run_command("pack at_corner -o map")
+      == refusal(1, "at_corner: corners c and stone are in the same place")
+    write_file("on_side", two_fields + "corner stone 55.339 0.68 fixed")
+    expect run_command("pack on_side -o map")
+      == refusal(1, "on_side: corner stone lies on side b-e of parcel east, so list it there too")
+    expect read_file("map") == "old"
+  })
+}
+
 test "other failures have their own messages and exit codes" with scenarios {
   with_tool(() => {
     expect run_command("unpack in") == refusal(1, "in: it isn't a packed map")
