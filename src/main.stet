@@ -6,8 +6,11 @@ import ./audit { Limits, keeps_promises, states_areas }
 import ./geometry { Meters }
 import ./packed
 import ./packing
+import ./plan { Corner }
+import ./soundness { is_on_boundary }
 import ./survey
 import ./tolerance { Tolerance }
+import ./wording { sheet_of }
 
 // Only `pack` saves anything, and it gets the file and the options that the command line gave.
 claim before pack(file, options) {
@@ -53,6 +56,19 @@ fn pack(file: cli.File, options: PackOptions) {
       from == file.path() and any survey.parse(text) returned surveyed {
         text.bytes == contents
           and keeps_promises(surveyed, options.asked_limits(), packed.decode(saved))
+      }
+    }
+  }
+
+  // Wherever a surveyed boundary touches a monument, the map has that monument as a corner.
+  claim before io.save(_, saved, _) {
+    any survey.parse(text) returned surveyed {
+      packed.decode(saved) returns decoded and every corner: Corner {
+        if corner.is_fixed
+            and sheet_of(text.lines()).gives(corner)
+            and is_on_boundary(surveyed.plan, corner.at) {
+          decoded.corners.has(corner)
+        }
       }
     }
   }

@@ -26,6 +26,10 @@ fn is_between(p: Point, a: Point, b: Point) -> Bool {
   cross(a, b, p) == 0 and min(a, b) < p < max(a, b)
 }
 
+pub fn is_on_boundary(plan: Plan, p: Point) -> Bool {
+  plan.parcels.any(parcel => edges(plan, parcel).any(((a, b)) => p == a or is_between(p, a, b)))
+}
+
 // Whether boundaries meet only at corners that both list. It tries every pair.
 pub fn meets_only_at_corners(plan: Plan) -> Bool {
   points = plan.corners.map(corner => corner.at)

@@ -1,4 +1,5 @@
-import ./geometry { Distance, Point, max_coordinate }
+import random
+import ./geometry { Distance, Meters, Point, max_coordinate }
 import ./grid { level_of }
 import ./model
 import ./plan { Plan }
@@ -58,6 +59,23 @@ test "every tangle gets a map that keeps the promises" (seed: u32, choice: u8, s
 
 test "so do fields, at any tolerance" (seed: u32, tolerance: Tolerance, shift: u16) {
   _ = pack_and_check(villages.fields(4, [10, 1000, 50_000][seed % 3], seed), tolerance, shift)
+}
+
+// On so small a tangle, a spare corner often lands on a corner or a side.
+test "a corner that no parcel lists is refused just if it's a monument on a boundary" (seed: u32) {
+  plan = villages.tangle(12, seed).plan
+  var rng = random.new(seed)
+  for _ in 0..20 {
+    at = Point { x: rng.below(14) - 7, y: rng.below(14) - 7 }
+    mark = if rng.below(4) > 0 { "fixed" } else { "" }
+    spare = "corner spare {Meters.units(at.x)} {Meters.units(at.y)} {mark}\n"
+    read = parse(spare + survey.format(plan))
+    if mark == "fixed" and model.is_on_boundary(plan, at) {
+      expect pack(read, Limits { tolerance: :percent(1), max_shift: 500 }) fails layout.Fault(_)
+    } else {
+      expect pack_and_check(read, :percent(1), 500).parcels == plan.parcels
+    }
+  }
 }
 
 test "the largest parcel stays in range" {

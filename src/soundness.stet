@@ -52,6 +52,13 @@ pub spec fn is_between(point: Point, a: Point, b: Point) -> Bool {
   triangle_area(a, b, point) == 0 and are_opposite(east(a) - east(point), east(b) - east(point))
 }
 
+// Whether the point is at a corner, or anywhere along a side.
+pub spec fn is_on_boundary(plan: Plan, point: Point) -> Bool {
+  plan.corners.any(corner => corner.at == point) or any side in all_sides(plan) {
+    is_between(point, position(plan, side.from), position(plan, side.to))
+  }
+}
+
 // Whether two parcels' boundaries have any point in common.
 pub spec fn touch(plan: Plan, one: Size, other: Size) -> Bool {
   any first in all_sides(plan) {

@@ -18,6 +18,11 @@ pub spec fn states_survey(sheet: Sheet, survey: Survey) -> Bool {
     and states_parcels(sheet.parcels, plan.parcels, tolerances, corner_names)
 }
 
+// Whether any line gives this corner, even one that no parcel lists.
+pub spec fn Sheet.gives(self, corner: Corner) -> Bool {
+  @corners.any(words => words.size > 0 and states_corner(words, words[0], corner))
+}
+
 // The words after each `corner`, and what's written about each parcel.
 pub spec data Sheet { corners: List<Words>, parcels: List<Entry> }
 pub spec data Entry { name: List<u8>, rings: List<Words>, allowance: List<u8>? }
