@@ -22,7 +22,7 @@
 - Parcels that are close but share no corner aren't neighbors, and a gap always stays between them.
 - A hole may touch its outline or another hole at a corner, but not along a side. Give two enclaves that adjoin as one hole.
 - A ring may repeat its first corner at its end, but no other.
-- Corners that no parcel uses are left out of the map, even monuments. The summary on standard error counts them.
+- Corners that no parcel uses are left out of the map, even monuments. The summary on standard error counts them. The rules on sides and on two corners in one place still apply to such a monument, but not to other unused corners.
 - The map keeps parcels' names and which corners are monuments, but not corners' names or allowances. Outlines are stored counterclockwise, and holes clockwise.
 - Parcels' names are unique, and may have spaces and colons. In the statement, one that a spreadsheet would run as a formula gets a ' before it.
 - The same survey and options always give the same map.

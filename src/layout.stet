@@ -11,8 +11,8 @@ import ./geometry {
 }
 import ./plan { Plan, Ring, Side, all_sides, ring_sides, sides_before }
 import ./soundness {
-  Spot, east, has_no_overlap, is_between, is_listed_contact, meets_only_at_corners, position,
-  runs_east_under, touch_at, winding_number, winding_of,
+  Spot, east, has_all_its_corners, has_clear_corners, has_no_overlap, is_between, is_listed_contact,
+  meets_only_at_corners, position, runs_east_under, touch_at, winding_number, winding_of,
 }
 
 pub type Fault =
@@ -29,6 +29,7 @@ type Span { start: Point, end: Point, side: Side, has_parcel_above: Bool } where
 // parcels. Two parcels of such a plan touch exactly where they list the same corners.
 pub fn find_fault(plan: Plan) -> Fault? {
   claim if result is none { meets_only_at_corners(plan) and has_no_overlap(plan) }
+  claim if result is none { has_all_its_corners(plan) and has_clear_corners(plan) }
   claim if result is some(fault) { fault.is_real(plan) }
 
   var order: List<Size> = List.filled_by(plan.corners.size, i => i)
@@ -43,6 +44,7 @@ pub fn find_fault(plan: Plan) -> Fault? {
   spans = spans_in_order(plan, order)
   fault = sweep(plan, order, spans)
   proof if fault is none { sides_meet_only_at_corners(plan, order, spans) }
+  proof if fault is none { corners_are_clear(plan, order, spans) }
   fault
 }
 

@@ -110,7 +110,7 @@ fn pack(file: cli.File, options: PackOptions) {
 
   limits = Limits { tolerance: options.tolerance, max_shift: options.max_shift.units }
   map = packing.pack(surveyed, limits) catch fault {
-    fail Failure.bad_input("{file.text()}: {fault.describe(surveyed.plan, surveyed.corner_names)}")
+    fail Failure.bad_input("{file.text()}: {packing.describe(fault, surveyed)}")
   }
 
   // The map is saved first, so that there's never a statement for a map that doesn't exist.

@@ -4,15 +4,22 @@ import ./audit { Account, Limits, keeps_promises, states_areas }
 import ./geometry { Area, in_square_meters, square_meters }
 import ./layout
 import ./packed
-import ./plan { Parcel, parcel_area }
+import ./plan { Corner, Parcel, Plan, parcel_area }
 import ./rounding
+import ./soundness { has_all_its_corners, is_on_boundary }
 import ./survey { Survey }
 
 pub data PackedMap { bytes: List<u8>, accounts: List<Account> }
 
-// Fails if the survey's own layout isn't sound.
+// Fails if the survey's own layout isn't sound, or a boundary touches a monument without listing
+// it.
 pub fn pack(survey: Survey, limits: Limits) -> PackedMap fails layout.Fault {
-  claim fails == (layout.find_fault(survey.plan) is not none)
+  claim fails
+    == (layout.find_fault(survey.plan) is not none or find_touched_monument(survey) is not none)
+  claim if succeeds {
+    every monument in survey.unused_monuments { not is_on_boundary(survey.plan, monument.at) }
+  }
+
   claim if succeeds { keeps_promises(survey, limits, packed.decode(result.bytes)) }
   claim if succeeds { layout.find_fault(packed.decode(result.bytes)) is none }
   claim if succeeds {
@@ -27,6 +34,7 @@ pub fn pack(survey: Survey, limits: Limits) -> PackedMap fails layout.Fault {
   }
 
   if layout.find_fault(survey.plan) is some(fault) { fail fault }
+  if find_touched_monument(survey) is some(fault) { fail fault }
   bytes =
     packed.encode(rounding.round(survey.plan, allowed_errors(survey, limits), limits.max_shift))
 
@@ -37,6 +45,25 @@ pub fn pack(survey: Survey, limits: Limits) -> PackedMap fails layout.Fault {
   }
 
   PackedMap { bytes, accounts }
+}
+
+// The fault numbers the unused monuments after the plan's corners.
+fn find_touched_monument(survey: Survey) -> layout.Fault? {
+  claim if result is none and has_all_its_corners(survey.plan) {
+    every monument in survey.unused_monuments { not is_on_boundary(survey.plan, monument.at) }
+  }
+
+  if survey.unused_monuments.is_empty() { return none }
+  monuments = survey.unused_monuments.map(monument => Corner { at: monument.at, is_fixed: true })
+  layout.find_fault(Plan { corners: survey.plan.corners + monuments, parcels: survey.plan.parcels })
+}
+
+// Says what's wrong, for a fault that `pack` found in this survey.
+pub fn describe(fault: layout.Fault, survey: Survey) -> Text {
+  fault.describe(
+    survey.plan,
+    survey.corner_names + survey.unused_monuments.map(unused => unused.name),
+  )
 }
 
 fn allowed_errors(survey: Survey, limits: Limits) -> List<Area> {

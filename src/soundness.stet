@@ -52,6 +52,21 @@ pub spec fn is_between(point: Point, a: Point, b: Point) -> Bool {
   triangle_area(a, b, point) == 0 and are_opposite(east(a) - east(point), east(b) - east(point))
 }
 
+pub spec fn has_all_its_corners(plan: Plan) -> Bool {
+  every side in all_sides(plan) {
+    side.from < plan.corners.size and side.to < plan.corners.size
+  }
+}
+
+// Each corner has a place of its own, and isn't partway along a side, even if no parcel lists it.
+pub spec fn has_clear_corners(plan: Plan) -> Bool {
+  every i, corner in plan.corners {
+    (every j in 0..i { plan.corners[j].at != corner.at }) and every side in all_sides(plan) {
+      not is_between(corner.at, position(plan, side.from), position(plan, side.to))
+    }
+  }
+}
+
 // Whether the point is at a corner, or anywhere along a side.
 pub spec fn is_on_boundary(plan: Plan, point: Point) -> Bool {
   plan.corners.any(corner => corner.at == point) or any side in all_sides(plan) {

@@ -12,7 +12,10 @@ pub data Survey {
   corner_names: List<Text>,
   tolerances: List<Tolerance?>,  // Each parcel's own, if it has one.
   unused_corners: Size,
+  unused_monuments: List<Monument>,  // They aren't in the plan, but no boundary may touch one.
 } where tolerances.size == plan.parcels.size
+
+pub data Monument { name: Text, at: Point }
 
 pub data Mistake { line: Int, message: Text }
 
@@ -202,10 +205,28 @@ fn Reader.finish(take self) -> Survey {
 
   Survey {
     unused_corners: @corners.size - used.size,
+    unused_monuments: unused_monuments(@corners, @corner_names, new_index),
     plan: Plan { corners: used.map(corner => @corners[corner]), parcels },
     corner_names: used.map(corner => @corner_names[corner]),
     tolerances: take @tolerances,
   }
+}
+
+fn unused_monuments(corners: [Corner], names: [Text], new_index: [Size?]) -> List<Monument> {
+  claim every i, corner in corners {
+    if corner.is_fixed and i < new_index.size and new_index[i] is none {
+      result.any(unused => unused.at == corner.at)
+    }
+  }
+
+  var monuments = List<Monument>()
+  for i, corner in corners {
+    if corner.is_fixed and new_index[i] is none {
+      monuments.push(Monument { name: names[i], at: corner.at })
+    }
+  }
+
+  monuments
 }
 
 fn renumber(edit parcel: Parcel, new_index: [Size?]) {

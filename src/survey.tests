@@ -193,10 +193,18 @@ test "a survey is read as its author meant it" (seed: u32) {
     }
   }
 
+  var unused_monuments = List<Monument>()
+  for i, corner in author.plan.corners {
+    if corner.is_fixed and not used.has(i) {
+      unused_monuments.push(Monument { name: "c{i}", at: corner.at })
+    }
+  }
+
   expect survey == Survey {
     plan: Plan { corners: used.map(corner => author.plan.corners[corner]), parcels },
     corner_names: used.map(corner => "c{corner}"),
     tolerances: author.tolerances,
     unused_corners: author.plan.corners.size - used.size,
+    unused_monuments,
   }
 }

@@ -6,7 +6,7 @@ import ./survey { Survey }
 import ./tolerance { Tolerance }
 
 // The survey has the parcels that the lines give, in their order, and each corner is as its one
-// line says.
+// line says. No monument is forgotten.
 pub spec fn states_survey(sheet: Sheet, survey: Survey) -> Bool {
   Survey { plan, corner_names, tolerances, .. } = survey
   corner_names.size == plan.corners.size
@@ -16,6 +16,11 @@ pub spec fn states_survey(sheet: Sheet, survey: Survey) -> Bool {
       sheet.corners.any(words => states_corner(words, corner_names[i], plan.corners[i]))
     })
     and states_parcels(sheet.parcels, plan.parcels, tolerances, corner_names)
+    and every corner: Corner {
+      if corner.is_fixed and sheet.gives(corner) {
+        plan.corners.has(corner) or survey.unused_monuments.any(unused => unused.at == corner.at)
+      }
+    }
 }
 
 // Whether any line gives this corner, even one that no parcel lists.

@@ -104,6 +104,33 @@ proof fn sides_meet_only_at_corners(plan: Plan, order: [Size], spans: [Span]) {
   }
 }
 
+proof fn corners_are_clear(plan: Plan, order: [Size], spans: [Span]) {
+  require runs_east(plan, order), lists_all_corners(plan, order), are_spans_of(plan, spans)
+  require every span in spans {
+    every corner in order { not span.passes(position(plan, corner)) }
+  }
+
+  claim has_all_its_corners(plan) and has_clear_corners(plan)
+
+  permutation_has_same_items(spans.map(span => span.side), all_sides(plan))
+  prove every i in 0..plan.corners.size {
+    every j in 0..i { plan.corners[j].at != plan.corners[i].at }
+  } by {
+    same_place_same_corner(plan, order, i, j)
+  }
+
+  prove every i in 0..plan.corners.size {
+    every side in all_sides(plan) {
+      not is_between(plan.corners[i].at, position(plan, side.from), position(plan, side.to))
+    }
+  } by {
+    prove order.has(i) and spans.any(span => span.side == side)
+    if spans.first_where(span => span.side == side) is some(span) {
+      prove not span.passes(position(plan, i))
+    }
+  }
+}
+
 proof fn same_place_same_corner(plan: Plan, order: [Size], first: Size, second: Size) {
   require runs_east(plan, order), order.has(first), order.has(second)
   claim (position(plan, first) == position(plan, second)) == (first == second)
