@@ -72,6 +72,12 @@ test "each mistake is reported with its line" {
   }
 }
 
+test "a comment after a parcel's corners isn't taken for its boundary" {
+  text = "{corners}parcel x: a b c d  # was: a b c"
+  expect parse(text) fails Mistake(mistake)
+    and mistake == Mistake { line: text.lines().size, message: "a comment needs a line of its own" }
+}
+
 test "a damaged survey is read or refused, without a panic" (position: u16, byte: u8?) {
   var bytes = copy "{corners}parcel x: a b c d\nhole p q r\nallow 1m2\n".bytes
   index = Int(position) % bytes.size
