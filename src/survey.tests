@@ -214,3 +214,18 @@ test "a survey is read as its author meant it" (seed: u32) {
     unused_monuments,
   }
 }
+
+// People often keep an old line, or a part of one, in a comment.
+test "a comment after a line is refused, or changes nothing" (seed: u32) {
+  var author = Author { rng: random.new(seed) }
+  for _ in 0..=seed % 3 { author.write_parcel() }
+  text = copy author.text
+  lines = text.lines()
+  for i, line in lines {
+    start = author.pick([" # ", "\t#", "#", " # 2026: was ", " #: "])
+    comment = start + author.pick(lines[..=i])
+    changed = "{lines[..i].join("\n")}\n{line}{comment}\n{lines[i + 1..].join("\n")}"
+    survey = parse(changed) catch Mistake(_) { continue }
+    expect survey == parse(text)
+  }
+}
