@@ -24,6 +24,6 @@
 - A ring may repeat its first corner at its end, but no other.
 - Corners that no parcel uses are left out of the map, even monuments. The summary on standard error counts them. The rules on sides and on two corners in one place still apply to such a monument, but not to other unused corners.
 - The map keeps parcels' names and which corners are monuments, but not corners' names or allowances. Outlines are stored counterclockwise, and holes clockwise.
-- Parcels' names are unique, and may have spaces and colons. In the statement, one that a spreadsheet would run as a formula gets a ' before it.
+- Parcels' names are unique, and may have spaces, colons and #. But one with a colon, three or more corners and then a # is taken for a parcel with a comment after it, and refused. In the statement, a name that a spreadsheet would run as a formula gets a ' before it.
 - The same survey and options always give the same map.
 - The map is saved before the statement is printed. `--out` may replace an old map, but never the survey.

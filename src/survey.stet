@@ -100,6 +100,7 @@ fn Reader.read_parcel(edit self, text: Str) fails Mistake {
   }
 
   (label, some(corners)) = text.cut_last(':') else fail @mistake("expected parcel NAME: CORNERS")
+  if @has_comment_after_corners(label) { fail @mistake("a comment needs a line of its own") }
   name = label.trim()
   if not is_name(name) {
     fail @mistake("a parcel needs a name, with no control characters")
@@ -110,6 +111,20 @@ fn Reader.read_parcel(edit self, text: Str) fails Mistake {
   @last_parcel_area = ring_area(@corners, outline)
   @parcels.push(Parcel { name, rings: [outline] })
   @tolerances.push(none)
+}
+
+// A name may have colons and #, so the last colon of a parcel's line might be in a comment. It's
+// taken to be if the text before some # is already a whole parcel.
+fn Reader.has_comment_after_corners(self, label: Str) -> Bool {
+  for at, byte in label.bytes {
+    if byte != '#' { continue }
+    (_, some(listed)) = label[..at].cut_last(':') else continue
+    if listed.words().all(name => @corner_by_name.has(name)) and listed.words().count() >= 3 {
+      return true
+    }
+  }
+
+  false
 }
 
 fn Reader.read_hole(edit self, text: Str) fails Mistake {

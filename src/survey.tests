@@ -78,6 +78,11 @@ test "a comment after a parcel's corners isn't taken for its boundary" {
     and mistake == Mistake { line: text.lines().size, message: "a comment needs a line of its own" }
 }
 
+test "a name may still have colons, # and corners' names" {
+  name = each("Lot #3", "Block A: north river lot #3", "Block: a b #3", "Sheet 4: a b c", "#1: #2")
+  expect parse("{corners}parcel {name}: a b c").plan.parcels[0].name == name
+}
+
 test "a damaged survey is read or refused, without a panic" (position: u16, byte: u8?) {
   var bytes = copy "{corners}parcel x: a b c d\nhole p q r\nallow 1m2\n".bytes
   index = Int(position) % bytes.size
