@@ -78,6 +78,13 @@ test "a comment after a parcel's corners isn't taken for its boundary" {
     and mistake == Mistake { line: text.lines().size, message: "a comment needs a line of its own" }
 }
 
+test "a comment can't hide the next line behind a lone carriage return" {
+  text = "{corners}parcel x: a b c d\n# disputed\rallow 0%"
+  message = "this comment has a line break in it that isn't LF or CR LF"
+  expect parse(text) fails Mistake(mistake)
+    and mistake == Mistake { line: text.lines().size, message }
+}
+
 test "a name may still have colons, # and corners' names" {
   name = each("Lot #3", "Block A: north river lot #3", "Block: a b #3", "Sheet 4: a b c", "#1: #2")
   expect parse("{corners}parcel {name}: a b c").plan.parcels[0].name == name
