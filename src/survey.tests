@@ -241,3 +241,17 @@ test "a comment after a line is refused, or changes nothing" (seed: u32) {
     expect survey == parse(text)
   }
 }
+
+// These are all of Unicode's line breaks but LF and CR LF.
+test "a line that ends another way is refused, or read as usual" (seed: u32) {
+  var author = Author { rng: random.new(seed) }
+  for _ in 0..=seed % 3 { author.write_parcel() }
+  text = copy author.text
+  lines = text.lines()
+  for i in 1..lines.size {
+    ending = author.pick(["\r", "\u{b}", "\u{c}", "\u{85}", "\u{2028}", "\u{2029}"])
+    changed = "{lines[..i].join("\n")}{ending}{lines[i..].join("\n")}"
+    survey = parse(changed) catch Mistake(_) { continue }
+    expect survey == parse(text)
+  }
+}
