@@ -64,8 +64,15 @@ fn Reader.read_line(edit self, line: Str) fails Mistake {
     "parcel" => @read_parcel(rest)
     "hole" => @read_hole(rest)
     "allow" => @read_tolerance(rest)
-    _ if keyword.starts_with("#") => {}
+    _ if keyword.starts_with("#") => @skip_comment(line)
     else => fail @mistake("expected corner, parcel, hole or allow, but found {keyword}")
+  }
+}
+
+// An editor shows what follows any of these as a new line, which would be skipped too.
+fn Reader.skip_comment(self, text: Str) fails Mistake {
+  if text.chars.any(c => c is '\r' | '\u{b}' | '\u{c}' | '\u{85}' | '\u{2028}' | '\u{2029}') {
+    fail @mistake("this comment has a line break in it that isn't LF or CR LF")
   }
 }
 
