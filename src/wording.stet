@@ -6,10 +6,11 @@ import ./survey { Survey }
 import ./tolerance { Tolerance }
 
 // The survey has the parcels that the lines give, in their order, and each corner is as its one
-// line says. No monument is forgotten.
+// line says. No monument is forgotten, and no line is passed over but a comment.
 pub spec fn states_survey(sheet: Sheet, survey: Survey) -> Bool {
   Survey { plan, corner_names, tolerances, .. } = survey
-  corner_names.size == plan.corners.size
+  not sheet.has_stray_line
+    and corner_names.size == plan.corners.size
     and corner_names.all_distinct(name => name)
     and sheet.corners.all_distinct(words => words.first())
     and (every i in 0..corner_names.size {
@@ -28,45 +29,49 @@ pub spec fn Sheet.gives(self, corner: Corner) -> Bool {
   @corners.any(words => words.size > 0 and states_corner(words, words[0], corner))
 }
 
-// The words after each `corner`, and what's written about each parcel.
-pub spec data Sheet { corners: List<Words>, parcels: List<Entry> }
+// The words after each `corner`, and what's written about each parcel. A line is stray if it has
+// no meaning where it stands.
+pub spec data Sheet { corners: List<Words>, parcels: List<Entry>, has_stray_line: Bool }
 pub spec data Entry { name: List<u8>, rings: List<Words>, allowance: List<u8>? }
 pub type Words = List<List<u8>>
 
 // A `hole` or an `allow` belongs to the last parcel above it.
 pub spec fn sheet_of(lines: [Str]) -> Sheet {
-  last = lines.last() else return Sheet { corners: [], parcels: [] }
+  last = lines.last() else return Sheet { corners: [], parcels: [], has_stray_line: false }
   sheet_of(lines[..lines.size - 1]).with_line(last.trim())
 }
 
 pub spec fn Sheet.with_line(self, line: [u8]) -> Sheet {
   keyword = line.word_list().first() else return self
-  if keyword.size > line.size { return self }
+  if keyword.size > line.size { return @with_stray_line() }
   rest = line[keyword.size..].trim()
   if keyword == "corner" { return @with_corner(rest) }
   if keyword == "parcel" { return @with_parcel(rest) }
   if keyword == "hole" { return @with_hole(rest) }
   if keyword == "allow" { return @with_allowance(rest) }
-  self
+  if keyword.starts_with("#") { self } else { @with_stray_line() }
 }
+
+pub spec fn Sheet.with_stray_line(self) -> Sheet { Sheet { ..self, has_stray_line: true } }
 
 pub spec fn Sheet.with_corner(self, text: [u8]) -> Sheet {
   Sheet { ..self, corners: @corners + [text.word_list()] }
 }
 
 pub spec fn Sheet.with_parcel(self, text: [u8]) -> Sheet {
-  (name, some(outline)) = text.cut_last(':') else return self
+  (name, some(outline)) = text.cut_last(':') else return @with_stray_line()
   entry = Entry { name: name.trim(), rings: [outline.word_list()], allowance: none }
   Sheet { ..self, parcels: @parcels + [entry] }
 }
 
 pub spec fn Sheet.with_hole(self, text: [u8]) -> Sheet {
-  above = @parcels.last() else return self
+  above = @parcels.last() else return @with_stray_line()
   @with_last(Entry { ..above, rings: above.rings + [text.word_list()] })
 }
 
 pub spec fn Sheet.with_allowance(self, text: [u8]) -> Sheet {
-  above = @parcels.last() else return self
+  above = @parcels.last() else return @with_stray_line()
+  if above.allowance is not none { return @with_stray_line() }
   @with_last(Entry { ..above, allowance: text })
 }
 

@@ -3,6 +3,7 @@ part of survey
 
 spec fn Reader.has_read(self, sheet: Sheet) -> Bool {
   @knows_its_corners()
+    and not sheet.has_stray_line
     and sheet.corners.size == @corners.size
     and (every i in 0..@corners.size {
       states_corner(sheet.corners[i], @corner_names[i], @corners[i])
