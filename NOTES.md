@@ -4,7 +4,12 @@
 - **Is a holding one parcel?** The spec uses both words. Here they mean the same, so someone who owns three parcels has three separate allowances, and no limit on their sum.
 - **What is a parcel's allowed error?** The spec gives no figure. It's 0.1% of the surveyed area, unless the command line or the parcel gives another.
 - **How near is a "nearby" grid position?** Within 0.5 m of the surveyed one, unless the command line gives another distance.
-- **What does the team's data look like?** The spec names no format, so the survey is a plain text file, in meters on a flat projection, to the millimeter.
+- **What does the team's data look like?** The spec names no format, so the survey is a plain text file, in meters on a flat projection, to the millimeter. Degrees would be taken for meters, and a file that's cut short is read as far as it goes. Should it name its unit, and mark its end?
+- **Should a monument that no parcel lists be on the map?** It's left out, and only counted as unused. A boundary that misses it by even a fraction of a millimeter may be rounded past it. Showing it needs a new map format, or such a survey could be refused.
+- **Are parcels neighbors if a corner of one almost lies on the other's side?** On a slanted side, it can seldom lie there exactly. Just across, the survey is refused. Just short, it's accepted without a warning, and they don't share that boundary. Gaps below some width could be refused.
+- **Should `--out` replace only maps?** It replaces any file but the one that's named as the survey. That includes another survey, one that's piped in, and the file that the statement is sent to.
+- **Will the statement be opened in Excel?** It's plain UTF-8, for other programs. Excel needs a byte order mark to show Zoë, and changes names such as 007 and 12/3.
+- **Should the exact map be kept when it's the smaller one?** The rounded one is always kept. For plots laid out in whole meters it can be 2% larger, and `--max-shift 0` gives the exact one.
 
 ## Rules that must always hold
 1. My parcel's area on the phone differs from its surveyed area by no more than its allowed error, measured with exact integers.
@@ -26,4 +31,4 @@
 - The map keeps parcels' names and which corners are monuments, but not corners' names or allowances. Outlines are stored counterclockwise, and holes clockwise.
 - Parcels' names are unique, and may have spaces, colons and #. But one with a colon, three or more corners and then a # is taken for a parcel with a comment after it, and refused. In the statement, a name that a spreadsheet would run as a formula gets a ' before it.
 - The same survey and options always give the same map.
-- The map is saved before the statement is printed. `--out` may replace an old map, but never the survey.
+- The map is saved before the statement is printed. `--out` may replace an old map, but never the file that's named as the survey.
