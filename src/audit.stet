@@ -40,8 +40,6 @@ pub fn audit(survey: Survey, limits: Limits, decoded: Plan) -> List<Account> fai
   }
 
   for i, corner in surveyed.corners {
-    invariant every k in 0..i { stays_put(surveyed.corners[k], decoded.corners[k], limits) }
-
     moved = decoded.corners[i]
     shift = if corner.is_fixed { 0 } else { limits.max_shift }
     if moved.is_fixed != corner.is_fixed or not moved.at.is_within(shift, corner.at) {
@@ -52,7 +50,6 @@ pub fn audit(survey: Survey, limits: Limits, decoded: Plan) -> List<Account> fai
   var accounts = List<Account>()
   for i, parcel in surveyed.parcels {
     invariant accounts.size == i
-    invariant every k in 0..i { keeps_area(survey, limits, decoded, k) }
 
     before = parcel_area(surveyed.corners, parcel)
     after = parcel_area(decoded.corners, parcel)

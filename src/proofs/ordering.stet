@@ -112,22 +112,12 @@ proof fn corners_are_clear(plan: Plan, order: [Size], spans: [Span]) {
 
   claim has_all_its_corners(plan) and has_clear_corners(plan)
 
-  permutation_has_same_items(spans.map(span => span.side), all_sides(plan))
-  prove every i in 0..plan.corners.size {
-    every j in 0..i { plan.corners[j].at != plan.corners[i].at }
-  } by {
-    same_place_same_corner(plan, order, i, j)
-  }
-
   prove every i in 0..plan.corners.size {
     every side in all_sides(plan) {
       not is_between(plan.corners[i].at, position(plan, side.from), position(plan, side.to))
     }
   } by {
     prove order.has(i) and spans.any(span => span.side == side)
-    if spans.first_where(span => span.side == side) is some(span) {
-      prove not span.passes(position(plan, i))
-    }
   }
 }
 

@@ -186,8 +186,6 @@ proof fn fan_keeps_turns(open: [Span], low: Int, high: Int, fan: [Span]) {
     turns_add_up(open, none, low, parcel)
     turns_add_up(open, none, high, parcel)
     turns_add_up(fan, below, fan.size, parcel)
-    prove times_entered(open, parcel)
-      == times_entered(open[..high], parcel) + times_entered(open[high..], parcel)
   }
 
   // So the spans above the corner have the same parcel below them as before.

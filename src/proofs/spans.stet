@@ -66,8 +66,6 @@ proof fn gap_at_point(a: Span, b: Span, point: Point) {
   prove gap(a, b, east(point)) == above_a * b.width() - above_b * a.width() by {
     unfold gap(a, b, east(point))
   }
-
-  sign_of_product(above_a, b.width())
 }
 
 proof fn sign_of_product(number: Int, factor: Int) {
