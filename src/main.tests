@@ -121,6 +121,9 @@ test "a monument that's on a boundary has to be listed there" with scenarios {
     write_file("on_side", two_fields + "corner stone 55.339 0.68 fixed")
     expect run_command("pack on_side -o map")
       == refusal(1, "on_side: corner stone lies on side b-e of parcel east, so list it there too")
+    write_file("twice", two_fields + "corner stone 9 9 fixed\ncorner post 9 9 fixed")
+    expect run_command("pack twice -o map")
+      == refusal(1, "twice: corners stone and post are in the same place")
     expect read_file("map") == "old"
   })
 }

@@ -1,6 +1,6 @@
 // Sound surveys for tests.
 import random
-import ./geometry { Meters }
+import ./geometry { Meters, Point }
 import ./model
 import ./survey { Survey }
 
@@ -51,6 +51,13 @@ pub fn tangle(span: Int, seed: Int) -> Survey {
     read = survey.parse(longer) catch _ { continue }
     if model.is_sound(read.plan) { (text, found) = (longer, read) }
   }
+
+  // In a sound survey, a monument that no parcel lists has a place of its own.
+  var places = Set<Point>()
+  plan = copy found.plan
+  found.unused_monuments.retain(monument => {
+    not model.is_on_boundary(plan, monument.at) and places.add(monument.at)
+  })
 
   found
 }
