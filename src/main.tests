@@ -19,12 +19,21 @@ const two_fields = """
 
   """
 
+const plot = "corner a 0 0\ncorner b 24 0\ncorner c 24 24\ncorner d 0 24\nparcel Plot 1: a b c d\n"
+const garden = "corner p 0 0\ncorner q 30 0\ncorner r 0 20\nparcel Garden: p q r\n"
+const old_map = "PCL1 and then damaged"
+const heading = "parcel,original_m2,decoded_m2,change_m2,allowed_m2\n"
+
 fn with_tool(scene: fn()) {
-  scenarios.run(main, autostart: false, files: [("in", two_fields), ("map", "old")], scene)
+  scenarios.run(main, autostart: false, files: [("in", two_fields), ("map", old_map)], scene)
 }
 
 fn refusal(exit_code: Int, message: Str) -> CommandResult {
   CommandResult { exit_code, stderr: "parcel-rounder: {message}\n" }
+}
+
+fn not_a_map(name: Str) -> CommandResult {
+  refusal(2, "{name}: it isn't a map, and --out only replaces a map")
 }
 
 test "with no shift allowed, the map is the survey" with scenarios {
@@ -109,7 +118,7 @@ test "a bad survey is refused, and the old map stays" with scenarios {
       == refusal(1, "twice: parcels west and x overlap near corner a")
     write_file("binary", [255])
     expect run_command("pack binary -o map") == refusal(1, "binary: it isn't UTF-8 text")
-    expect read_file("map") == "old"
+    expect read_file("map") == old_map
   })
 }
 
@@ -124,7 +133,7 @@ test "a monument that's on a boundary has to be listed there" with scenarios {
     write_file("twice", two_fields + "corner stone 9 9 fixed\ncorner post 9 9 fixed")
     expect run_command("pack twice -o map")
       == refusal(1, "twice: corners stone and post are in the same place")
-    expect read_file("map") == "old"
+    expect read_file("map") == old_map
   })
 }
 
@@ -138,6 +147,25 @@ test "other failures have their own messages and exit codes" with scenarios {
     for options in ["", "-o map --tolerance 1", "-o map --max-shift -1"] {
       expect run_command("pack in {options}").exit_code == 2
     }
+  })
+}
+
+test "--out spares another survey and an empty file, and replaces a damaged map" with scenarios {
+  with_tool(() => {
+    write_file("east.txt", plot)
+    write_file("west.txt", garden)
+    write_file("empty", "")
+    expect run_command("pack east.txt --out west.txt") == not_a_map("west.txt")
+    expect run_command("pack east.txt --out empty") == not_a_map("empty")
+    expect read_file("west.txt") == garden and read_file("empty") == ""
+
+    for out in ["west.map", "map"] {
+      run = run_command("pack west.txt --out {out} --max-shift 0")
+      expect run.exit_code == 0
+      expect run.stdout == "{heading}Garden,300.0000000,300.0000000,0.0000000,0.3000000\n"
+    }
+
+    expect read_file_bytes("map") == read_file_bytes("west.map")
   })
 }
 

@@ -33,5 +33,28 @@ ln -s survey link
 expect_exit 2 "$PROGRAM" pack survey --out link
 expect_text err 'would overwrite the survey'
 
+# A survey is spared when it's behind a link or piped in, and so is the statement's file.
+cp survey other
+ln -s other other_link
+expect_exit 2 "$PROGRAM" pack survey --out other_link
+expect_text err "other_link: it isn't a map, and --out only replaces a map"
+cat other | expect_exit 2 "$PROGRAM" pack /dev/stdin --out other
+cmp survey other
+expect_exit 2 "$PROGRAM" pack survey --out out
+test ! -s out
+
+ln -s map map_link
+expect_exit 0 "$PROGRAM" pack survey --out map_link
+test -L map_link
+
+# What isn't an ordinary file isn't read, so a pipe with no writer can't hold the command up.
+expect_exit 0 "$PROGRAM" pack survey --out /dev/null
+mkdir folder
+expect_exit 3 "$PROGRAM" pack survey --out folder
+mkfifo pipe
+expect_exit 3 "$PROGRAM" pack survey --out pipe
+"$PROGRAM" pack survey --out /dev/stdout | cat > piped
+expect_text piped PCL1
+
 expect_exit 0 "$PROGRAM" --help
 expect_text out usage
