@@ -80,6 +80,19 @@ fn pack(file: cli.File, options: PackOptions) {
     }
   }
 
+  // The last look at --out comes after the slow work, and found no ordinary file there, or one that
+  // begins as a map does.
+  claim after packing.pack(_, _) returned _ { io.stat called }
+  claim before io.save(path, _, _) {
+    last io.stat(looked_at) returned found
+      and looked_at == path
+      and (found?.kind != :file
+        or (last io.File.read_exact(opened, at, _) returned start
+          and opened.name == path.display()
+          and at == 0
+          and start == "PCL1".bytes))
+  }
+
   // The statement is printed after the map is saved, and has the true figures for those very bytes.
   claim before packing.statement(parcels, accounts) {
     any survey.parse(_) returned surveyed {

@@ -1,7 +1,8 @@
 // These tests run the real main on a simulated machine.
+import file_details
 import server/scenarios {
-  CommandResult, check_all_or_nothing, check_concurrent, read_file, read_file_bytes, run_command,
-  write_file,
+  CommandResult, check_all_or_nothing, check_concurrent, main_host, read_file, read_file_bytes,
+  run_command, write_file,
 }
 import ./villages
 
@@ -166,6 +167,40 @@ test "--out spares another survey and an empty file, and replaces a damaged map"
     }
 
     expect read_file_bytes("map") == read_file_bytes("west.map")
+  })
+}
+
+// A file that's out of reach can't even be looked up, as when its folder is someone else's.
+type Access = readable | write_only | out_of_reach
+
+fn set_access(path: Path, access: Access) {
+  main_host().edit_disk(disk => {
+    disk.denied.clear()
+    with Fs, Disk, FileInfo, FileControl = edit disk {
+      file_details.chmod(path, if access == :write_only { 0x80 } else { 0x180 })
+    }
+
+    if access == :out_of_reach { disk.denied.push(path.display()) }
+  })
+}
+
+test "a file at --out is replaced just if it can be read and begins with PCL1" (
+  rest: List<u8>,
+  access: Access,
+) with scenarios {
+  contents = concat([each("", "P", "PCL", "PCL1", "PCL2", "pcl1", " PCL1"), rest])
+  with_tool(() => {
+    write_file("out", contents)
+    set_access("out", access)
+    run = run_command("pack in -o out")
+    set_access("out", :readable)
+    if access == :readable and contents.starts_with("PCL1") {
+      expect run.exit_code == 0 and run_command("unpack out").exit_code == 0
+    } else {
+      expect read_file_bytes("out") == contents
+      problem = if access == :readable { "out: it isn't a map" } else { `"out": access is denied` }
+      expect run == refusal(2, "{problem}, and --out only replaces a map")
+    }
   })
 }
 
