@@ -7,7 +7,6 @@
 - **What does the team's data look like?** The spec names no format, so the survey is a plain text file, in meters on a flat projection, to the millimeter. Degrees would be taken for meters, and a file that's cut short is read as far as it goes. Should it name its unit, and mark its end?
 - **Should a monument that no parcel lists be on the map?** It's left out, and only counted as unused. A boundary that misses it by even a fraction of a millimeter may be rounded past it. Showing it needs a new map format, or such a survey could be refused.
 - **Are parcels neighbors if a corner of one almost lies on the other's side?** On a slanted side, it can seldom lie there exactly. Just across, the survey is refused. Just short, it's accepted without a warning, and they don't share that boundary. Gaps below some width could be refused.
-- **Should `--out` replace only maps?** It replaces any file but the one that's named as the survey. That includes another survey, one that's piped in, and the file that the statement is sent to.
 - **Will the statement be opened in Excel?** It's plain UTF-8, for other programs. Excel needs a byte order mark to show Zoë, and changes names such as 007 and 12/3.
 - **Should the exact map be kept when it's the smaller one?** The rounded one is always kept. For plots laid out in whole meters it can be 2% larger, and `--max-shift 0` gives the exact one.
 
@@ -20,6 +19,7 @@
 6. Every sound survey gets a map, however tight its allowances.
 7. A damaged map is refused, and never crashes its reader.
 8. A map that's already on a phone stays readable, and a viewer that's already there can read new maps.
+9. `pack` never replaces a file that isn't a map.
 
 ## Other rules
 - A coordinate that isn't a whole number of millimeters is refused, and never rounded. So is one beyond a million kilometers, which keeps the arithmetic exact. Trailing zeros and exponents are accepted, as in 1.2300 and 4.1e6.
@@ -31,4 +31,5 @@
 - The map keeps parcels' names and which corners are monuments, but not corners' names or allowances. Outlines are stored counterclockwise, and holes clockwise.
 - Parcels' names are unique, and may have spaces, colons and #. But one with a colon, three or more corners and then a # is taken for a parcel with a comment after it, and refused. In the statement, a name that a spreadsheet would run as a formula gets a ' before it.
 - The same survey and options always give the same map.
-- The map is saved before the statement is printed. `--out` may replace an old map, but never the file that's named as the survey.
+- The map is saved before the statement is printed.
+- `--out` is checked before the survey's lines are, and again just before the map is saved. `/dev/stdout` and `/dev/fd/3` are links, so they're refused when they lead to an ordinary file that isn't a map.

@@ -108,14 +108,7 @@ fn pack(file: cli.File, options: PackOptions) {
   }
 
   bytes = read(file)
-  overwrites_survey = io.is_same_file(file.path(), options.out.path()) catch e {
-    fail Failure.cannot_start("{e}")
-  }
-
-  if overwrites_survey {
-    fail Failure.cannot_start("--out would overwrite the survey")
-  }
-
+  check_out(file, options.out)
   text = bytes.utf8() else fail Failure.bad_input("{file.text()}: it isn't UTF-8 text")
   surveyed = survey.parse(text) catch mistake {
     fail Failure.bad_input("{file.text()}:{mistake.line}: {mistake.message}")
@@ -126,10 +119,37 @@ fn pack(file: cli.File, options: PackOptions) {
     fail Failure.bad_input("{file.text()}: {packing.describe(fault, surveyed)}")
   }
 
+  // A large survey takes a while, and a file may have been put there since.
+  check_out(file, options.out)
+
   // The map is saved first, so that there's never a statement for a map that doesn't exist.
   io.save(options.out.path(), map.bytes) catch e { fail Failure.write_failed("{e}") }
   print(packing.statement(surveyed.plan.parcels, map.accounts))
   io.print_error(summary(surveyed, map.bytes.size))
+}
+
+// Fails if saving at `out` would destroy a file that isn't a map.
+fn check_out(survey_file: cli.File, out: cli.File) {
+  overwrites_survey = io.is_same_file(survey_file.path(), out.path()) catch e {
+    fail if e.reason is :denied { cannot_replace("{e}") } else { Failure.cannot_start("{e}") }
+  }
+
+  if overwrites_survey {
+    fail Failure.cannot_start("--out would overwrite the survey")
+  }
+
+  is_replaceable = may_replace(out.path()) catch e { fail cannot_replace("{e}") }
+  if not is_replaceable { fail cannot_replace("{out.text()}: it isn't a map") }
+}
+
+// Only an ordinary file is read, since reading a pipe or a terminal would wait.
+fn may_replace(path: Path) -> Bool {
+  io.stat(path)?.kind != :file
+    or io.open(path).read_exact(0, packed.magic.size) == packed.magic.bytes
+}
+
+fn cannot_replace(problem: Str) -> Failure {
+  :cannot_start("{problem}, and --out only replaces a map")
 }
 
 fn summary(surveyed: survey.Survey, size: Size) -> Text {

@@ -26,7 +26,7 @@ import ./grid { Level, level_of, max_level }
 import ./number_code { Code, Number }
 import ./plan { Corner, Parcel, Plan, Ring, is_name }
 
-const magic = "PCL1"
+pub const magic = "PCL1"
 
 // This keeps a small file from decoding to a huge one.
 const max_shared_bytes = 255
