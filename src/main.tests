@@ -4,6 +4,8 @@ import server/scenarios {
   CommandResult, check_all_or_nothing, check_concurrent, main_host, read_file, read_file_bytes,
   run_command, write_file,
 }
+import ./geometry { Point }
+import ./model
 import ./villages
 
 const two_fields = """
@@ -135,6 +137,59 @@ test "a monument that's on a boundary has to be listed there" with scenarios {
     expect run_command("pack twice -o map")
       == refusal(1, "twice: corners stone and post are in the same place")
     expect read_file("map") == old_map
+  })
+}
+
+test "a monument that no parcel lists stays on its own land" with scenarios {
+  with_tool(() => {
+    write_file(
+      "in",
+      """
+        corner a 0.3 0.3
+        corner b 100.3 37.3
+        corner c 100.3 120.3
+        corner d 0.3 120.3
+        corner e 100.3 -50.3
+        corner f 0.3 -50.3
+        corner stone 33.633 12.683 fixed
+        parcel North: a b c d
+        parcel South: a f e b
+        """,
+    )
+    expect run_command("pack in -o map").stderr.ends_with("and left out 1 unused corner\n")
+    map = survey.parse(run_command("unpack map").stdout).plan
+    stone = Point { x: 33_633, y: 12_683 }
+    expect model.parcels_at(map, stone) == ["North"] and not model.is_on_boundary(map, stone)
+
+    // The corners of the other sides are still on coarse grids.
+    expect map.corners.size == 6
+    expect map.corners[2..].all(corner => corner.at.x % 64 == 0 and corner.at.y % 64 == 0)
+  })
+}
+
+test "monuments that all but touch every side leave a field as it was" with scenarios {
+  with_tool(() => {
+    write_file(
+      "in",
+      """
+        corner a 0.301 0.317
+        corner b 100.333 12.308
+        corner c 40.309 70.346
+        corner ab1 14.950 2.073 fixed
+        corner ab2 49.537 6.219 fixed
+        corner ab3 84.441 10.403 fixed
+        corner bc1 92.626 19.760 fixed
+        corner bc2 70.593 41.064 fixed
+        corner bc3 50.041 60.936 fixed
+        corner ca1 34.308 59.842 fixed
+        corner ca2 19.638 34.164 fixed
+        corner ca3 7.636 13.156 fixed
+        parcel Field: a b c
+        """,
+    )
+    run = run_command("pack in -o map")
+    expect run.exit_code == 0
+    expect run.stdout == "{heading}Field,3262.7025000,3262.7025000,0.0000000,3.2627025\n"
   })
 }
 

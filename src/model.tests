@@ -30,6 +30,18 @@ pub fn is_on_boundary(plan: Plan, p: Point) -> Bool {
   plan.parcels.any(parcel => edges(plan, parcel).any(((a, b)) => p == a or is_between(p, a, b)))
 }
 
+// Returns the parcels that a point is in, if it's on no boundary. A ray that goes east from inside
+// a parcel cuts an odd number of its edges.
+pub fn parcels_at(plan: Plan, p: Point) -> List<Text> {
+  plan.parcels.filter_map(parcel => {
+    cuts = edges(plan, parcel).count(((a, b)) => {
+      (a.y <= p.y < b.y and cross(a, b, p) > 0) or (b.y <= p.y < a.y and cross(a, b, p) < 0)
+    })
+
+    if cuts % 2 == 1 { some(copy parcel.name) } else { none }
+  })
+}
+
 // Whether boundaries meet only at corners that both list. It tries every pair.
 pub fn meets_only_at_corners(plan: Plan) -> Bool {
   points = plan.corners.map(corner => corner.at)
