@@ -7,7 +7,7 @@ import ./geometry { Meters }
 import ./packed
 import ./packing
 import ./plan { Corner }
-import ./soundness { is_on_boundary }
+import ./soundness { is_on_boundary, is_on_same_land }
 import ./survey
 import ./tolerance { Tolerance }
 import ./wording { sheet_of }
@@ -68,6 +68,19 @@ fn pack(file: cli.File, options: PackOptions) {
             and sheet_of(text.lines()).gives(corner)
             and is_on_boundary(surveyed.plan, corner.at) {
           decoded.corners.has(corner)
+        }
+      }
+    }
+  }
+
+  // Every other monument is on the same land in the map as in the survey.
+  claim before io.save(_, saved, _) {
+    any survey.parse(text) returned surveyed {
+      packed.decode(saved) returns decoded and every corner: Corner {
+        if corner.is_fixed
+            and sheet_of(text.lines()).gives(corner)
+            and not is_on_boundary(surveyed.plan, corner.at) {
+          is_on_same_land(surveyed.plan, decoded, corner.at)
         }
       }
     }

@@ -1,5 +1,5 @@
 import random
-import ./geometry { Distance, Meters, Point, max_coordinate }
+import ./geometry { Coordinate, Distance, Meters, Point, max_coordinate }
 import ./grid { level_of }
 import ./model
 import ./plan { Plan }
@@ -20,6 +20,11 @@ fn pack_and_check(survey: Survey, tolerance: Tolerance, max_shift: Distance) -> 
     (dx, dy) = (i128(moved.at.x - corner.at.x), i128(moved.at.y - corner.at.y))
     expect dx * dx + dy * dy <= i128(max_shift) * max_shift
     if corner.is_fixed { expect moved == corner }
+  }
+
+  for monument in survey.unused_monuments {
+    expect not model.is_on_boundary(decoded, monument.at)
+    expect model.parcels_at(decoded, monument.at) == model.parcels_at(survey.plan, monument.at)
   }
 
   for i, account in map.accounts {
@@ -75,6 +80,52 @@ test "a corner that no parcel lists is refused just if it's a monument on a boun
     } else {
       expect pack_and_check(read, :percent(1), 500).parcels == plan.parcels
     }
+  }
+}
+
+// Returns lines for corners that no parcel lists. Each is from a millimeter to a meter away from
+// some corner or side.
+fn spare_corners(plan: Plan, mark: Str, seed: Int) -> Text {
+  var rng = random.new(seed), places = Set<Point>(), text = ""
+  sides = plan.sides()
+  for i in 0..1 + rng.below(12) {
+    side = sides[rng.below(sides.size)]
+    (from, to) = (plan.corners[side.from].at, plan.corners[side.to].at)
+    (sevenths, gap) = (rng.below(7), 1 << rng.below(11))
+    x = Coordinate.of(from.x + (to.x - from.x) * sevenths / 7 + rng.below(2 * gap + 1) - gap)
+      else continue
+    y = Coordinate.of(from.y + (to.y - from.y) * sevenths / 7 + rng.below(2 * gap + 1) - gap)
+      else continue
+    if not model.is_on_boundary(plan, Point { x, y }) and places.add(Point { x, y }) {
+      text.add("corner spare{i} {Meters.units(x)} {Meters.units(y)} {mark}\n")
+    }
+  }
+
+  text
+}
+
+test "a monument stays on its own land, however near a boundary it stands" (seed: u32) {
+  span = [30, 5000, 300_000, 2 * max_coordinate][seed % 4]
+  for plan in [villages.tangle(span, seed).plan, villages.fields(3, 50_000, seed).plan] {
+    read = parse(spare_corners(plan, "fixed", seed) + survey.format(plan))
+    for max_shift in [500, 20_000] { _ = pack_and_check(read, :percent(100), max_shift) }
+  }
+}
+
+test "unused corners that aren't monuments restrict nothing" (seed: u32) {
+  village = villages.fields(3, 50_000, seed)
+  read = parse(spare_corners(village.plan, "", seed) + survey.format(village.plan))
+  limits = Limits { tolerance: :percent(1), max_shift: 500 }
+  expect pack(read, limits) == pack(village, limits)
+}
+
+test "a monument only holds back the ends of the side that it's near" {
+  village = villages.fields(6, 50_000, 1)
+  (from, to) = (village.plan.corners[1].at, village.plan.corners[2].at)
+  (x, y) = (Meters.units((from.x + to.x) / 2 + 2), Meters.units((from.y + to.y) / 2))
+  read = parse("corner stone {x} {y} fixed\n" + survey.format(village.plan))
+  for i, corner in pack_and_check(read, :percent(10), 500).corners {
+    expect corner.is_fixed or (level_of(corner.at) >= 9) == (i != 1 and i != 2)
   }
 }
 

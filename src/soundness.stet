@@ -116,8 +116,17 @@ pub spec fn has_no_overlap(plan: Plan) -> Bool {
   }
 }
 
+// The point is in the same parcel afterward, or still in none, and isn't on a boundary.
+pub spec fn is_on_same_land(before: Plan, after: Plan, point: Point) -> Bool {
+  not is_on_boundary(after, point) and every parcel: Size {
+    winding_number(after, parcel, spot_at(point)) == winding_number(before, parcel, spot_at(point))
+  }
+}
+
 // Any point, even between whole millimeters. It's at (x / parts, y / parts).
 pub spec data Spot { x: Int, y: Int, parts: Int }
+
+pub spec fn spot_at(point: Point) -> Spot { Spot { x: point.x, y: point.y, parts: 1 } }
 
 // How many times a parcel's boundary goes around a spot. Coming from the far south, this adds one
 // for each side that leads into the parcel, and takes one off for each that leads out.
