@@ -35,8 +35,7 @@ pub fn pack(survey: Survey, limits: Limits) -> PackedMap fails layout.Fault {
 
   if layout.find_fault(survey.plan) is some(fault) { fail fault }
   if find_touched_monument(survey) is some(fault) { fail fault }
-  bytes =
-    packed.encode(rounding.round(survey.plan, allowed_errors(survey, limits), limits.max_shift))
+  bytes = packed.encode(round(survey, limits))
 
   // What's audited is what a phone will decode, so a bug in any step above stops here.
   decoded = packed.decode(bytes) catch _ { panic("the packed map can't be read back") }
@@ -54,8 +53,10 @@ fn find_touched_monument(survey: Survey) -> layout.Fault? {
   }
 
   if survey.unused_monuments.is_empty() { return none }
-  monuments = survey.unused_monuments.map(monument => Corner { at: monument.at, is_fixed: true })
-  layout.find_fault(Plan { corners: survey.plan.corners + monuments, parcels: survey.plan.parcels })
+  layout.find_fault(Plan {
+    corners: survey.plan.corners + survey.unlisted(),
+    parcels: survey.plan.parcels,
+  })
 }
 
 // Says what's wrong, for a fault that `pack` found in this survey.
@@ -66,11 +67,13 @@ pub fn describe(fault: layout.Fault, survey: Survey) -> Text {
   )
 }
 
-fn allowed_errors(survey: Survey, limits: Limits) -> List<Area> {
-  List.filled_by(survey.plan.parcels.size, i => {
+fn round(survey: Survey, limits: Limits) -> Plan {
+  allowed_errors = List.filled_by(survey.plan.parcels.size, i => {
     area = parcel_area(survey.plan.corners, survey.plan.parcels[i])
     limits.tolerance_of(survey, i).allowed_error(area)
   })
+
+  rounding.round(survey.plan, survey.unlisted(), allowed_errors, limits.max_shift)
 }
 
 // Returns the statement as CSV, with exact areas.

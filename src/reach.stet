@@ -3,7 +3,7 @@
 // Picture all the corners sliding to their new places at once. Boundaries can only come to touch or
 // cross if some corner meets a side that it doesn't belong to. If that corner and both ends of that
 // side each move less than half of the gap between them, it never does. So the search for areas
-// needs no geometry at all.
+// needs no geometry at all. For the same reason, no side can pass over a monument.
 import ./geometry { Distance, Point }
 import ./plan { Corner, Plan, Side }
 
@@ -13,23 +13,25 @@ const leaf_size = 8
 // at the ends of their range. This is taken off each gap, so that the error is on the safe side.
 const float_margin = 0.01
 
-// Returns each corner's reach, which is 0 for a fixed monument.
-pub fn reaches(plan: Plan, max_shift: Distance) -> List<Distance> {
-  var reach: List<Distance> =
-    plan.corners.map(corner => if corner.is_fixed { 0 } else { max_shift })
+// Returns each corner's reach, which is 0 for a fixed monument. `unlisted` has the monuments that
+// aren't in the plan.
+pub fn reaches(plan: Plan, unlisted: [Corner], max_shift: Distance) -> List<Distance> {
+  corners = plan.corners + unlisted
+  var reach: List<Distance> = corners.map(corner => if corner.is_fixed { 0 } else { max_shift })
   sides = plan.sides()
 
   // A side's own length is such a gap. Using those first keeps the searches below short.
   for side in sides {
-    length = Segment.of(side, plan.corners).length
+    length = Segment.of(side, corners).length
     for corner in [side.from, side.to] { limit_to_half(edit reach[corner], length) }
   }
 
-  tree = Tree.new(plan.corners, reach)
+  tree = Tree.new(corners, reach)
   for side in sides {
-    tree.keep_apart(0, side, Segment.of(side, plan.corners), edit reach)
+    tree.keep_apart(0, side, Segment.of(side, corners), edit reach)
   }
 
+  reach.truncate(plan.corners.size)
   reach
 }
 

@@ -15,7 +15,18 @@ test "a corner near another's side holds back itself and both ends of that side"
     parcel south: a c b
     parcel north: d e f
     """)
-  expect reaches(read.plan, 500) == [0, 500, 99, 99, 500, 500]
+  expect reaches(read.plan, [], 500) == [0, 500, 99, 99, 500, 500]
+}
+
+test "so does a monument that isn't in the plan" {
+  read = survey.parse("""
+    corner a 0 0
+    corner b 100 0
+    corner c 50 -80
+    corner stone 50 0.2 fixed
+    parcel south: a c b
+    """)
+  expect reaches(read.plan, read.unlisted(), 500) == [99, 500, 99]
 }
 
 // Whether the corner is more than `gap` from the side, in exact integers.
@@ -47,7 +58,7 @@ fn keeps_every_gap(plan: Plan, reach: [Distance]) -> Bool {
 test "each reach is under half of every gap, and not needlessly short" (seed: u32, shift: u16) {
   read = if seed % 2 == 0 { villages.tangle(20_000, seed) } else { villages.fields(6, 900, seed) }
   plan = read.plan
-  var reach = reaches(plan, shift)
+  var reach = reaches(plan, [], shift)
   expect keeps_every_gap(plan, reach)
 
   corner = Int(seed) % reach.size
@@ -62,7 +73,7 @@ test "each reach is under half of every gap, and not needlessly short" (seed: u3
 test "the layout stays sound wherever the corners go" (seed: u32) {
   span = [30, 20_000, max_coordinate / 2][seed % 3]
   plan = villages.tangle(span, seed).plan
-  reach = reaches(plan, span)
+  reach = reaches(plan, [], span)
   var rng = random.new(seed), moved = copy plan
   for _ in 0..5 {
     for i, corner in plan.corners {

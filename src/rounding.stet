@@ -36,9 +36,9 @@ type Search {
   levers: List<Lever> = [],  // Those of the corner that's being moved.
 }
 
-// The plan's layout has to be sound.
-pub fn round(plan: Plan, allowed_errors: [Area], max_shift: Distance) -> Plan {
-  reach = reaches(plan, max_shift)
+// The plan's layout has to be sound. No boundary is moved onto or past an `unlisted` monument.
+pub fn round(plan: Plan, unlisted: [Corner], allowed_errors: [Area], max_shift: Distance) -> Plan {
+  reach = reaches(plan, unlisted, max_shift)
   var search = Search {
     parcels: plan.parcels,
     freedoms: List.filled_by(reach.size, i => Freedom {

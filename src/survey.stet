@@ -12,10 +12,14 @@ pub data Survey {
   corner_names: List<Text>,
   tolerances: List<Tolerance?>,  // Each parcel's own, if it has one.
   unused_corners: Size,
-  unused_monuments: List<Monument>,  // They aren't in the plan, but no boundary may touch one.
+  unused_monuments: List<Monument>,  // They aren't in the plan, but have to stay on their land.
 } where tolerances.size == plan.parcels.size
 
 pub data Monument { name: Text, at: Point }
+
+pub fn Survey.unlisted(self) -> List<Corner> {
+  @unused_monuments.map(monument => Corner { at: monument.at, is_fixed: true })
+}
 
 pub data Mistake { line: Int, message: Text }
 
