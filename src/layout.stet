@@ -3,16 +3,17 @@
 // A line sweeps the corners from west to east, and keeps the sides that it cuts in order from south
 // to north. Two sides have to become adjacent in that order before they can cross (Shamos and
 // Hoey). Corners with the same x are taken from south to north, as if the line leaned a little.
-part proofs/spans, proofs/sweep, proofs/ordering, proofs/overlap
+part proofs/spans, proofs/sweep, proofs/ordering, proofs/overlap, proofs/locating
 
 import ./geometry {
   Places, Point, are_opposite, crosses, inner_meeting, meeting_is_on_both_lines, segments_cross,
   triangle_area, turn,
 }
-import ./plan { Plan, Ring, Side, all_sides, ring_sides, sides_before }
+import ./plan { Corner, Plan, Ring, Side, all_sides, ring_sides, sides_before }
 import ./soundness {
-  Spot, east, has_all_its_corners, has_clear_corners, has_no_overlap, is_between, is_listed_contact,
-  meets_only_at_corners, position, runs_east_under, touch_at, winding_number, winding_of,
+  Spot, east, has_all_its_corners, has_clear_corners, has_no_overlap, is_between, is_land_of,
+  is_listed_contact, is_on_boundary, spot_at, meets_only_at_corners, position, runs_east_under,
+  touch_at, winding_number, winding_of,
 }
 
 pub type Fault =
@@ -32,6 +33,40 @@ pub fn find_fault(plan: Plan) -> Fault? {
   claim if result is none { has_all_its_corners(plan) and has_clear_corners(plan) }
   claim if result is some(fault) { fault.is_real(plan) }
 
+  var owners = List<Size?>()
+  examine(plan, edit owners)
+}
+
+// Returns the parcel that each monument is in, if any, for a plan that's sound. It fails if one is
+// on a boundary, or two are in one place. The fault numbers them after the plan's corners.
+pub fn locate(plan: Plan, monuments: [Corner]) -> List<Size?> fails Fault {
+  claim if succeeds { result.size == monuments.size }
+  claim if succeeds and has_all_its_corners(plan) {
+    every i, monument in monuments {
+      not is_on_boundary(plan, monument.at) and is_land_of(plan, monument.at, result[i])
+    }
+  }
+
+  if monuments.is_empty() { return [] }
+  marked = Plan { corners: plan.corners + monuments, parcels: plan.parcels }
+  var owners = List<Size?>()
+  if examine(marked, edit owners) is some(fault) { fail fault }
+  proof if has_all_its_corners(plan) { added_corners_change_no_land(plan, marked) }
+  owners.split_off(plan.corners.size)
+}
+
+// If there's no fault, `owners` gets the parcel that each corner is in. That only means something
+// for a corner that no parcel lists.
+fn examine(plan: Plan, edit owners: List<Size?>) -> Fault? {
+  claim if result is none { meets_only_at_corners(plan) and has_no_overlap(plan) }
+  claim if result is none { has_all_its_corners(plan) and has_clear_corners(plan) }
+  claim if result is none {
+    owners.size == plan.corners.size
+      and every i, corner in plan.corners { is_land_of(plan, corner.at, owners[i]) }
+  }
+
+  claim if result is some(fault) { fault.is_real(plan) }
+
   var order: List<Size> = List.filled_by(plan.corners.size, i => i)
   order.sort_by_int(i => plan.corners[i].at.y)
   order.sort_by_int(i => plan.corners[i].at.x)
@@ -42,7 +77,8 @@ pub fn find_fault(plan: Plan) -> Fault? {
   }
 
   spans = spans_in_order(plan, order)
-  fault = sweep(plan, order, spans)
+  owners = List.filled(order.size, none)
+  fault = sweep(plan, order, spans, edit owners)
   proof if fault is none { sides_meet_only_at_corners(plan, order, spans) }
   proof if fault is none { corners_are_clear(plan, order, spans) }
   fault
@@ -134,7 +170,7 @@ fn leaves_below(a: Span, b: Span) -> Bool {
   angle > 0 or (angle == 0 and not a.has_parcel_above and b.has_parcel_above)
 }
 
-fn sweep(plan: Plan, order: [Size], spans: [Span]) -> Fault? {
+fn sweep(plan: Plan, order: [Size], spans: [Span], edit owners: [Size?]) -> Fault? {
   proved require runs_east(plan, order) and are_in_order(spans) and are_spans_of(plan, spans)
   proved require every span in spans {
     is_stop(plan, order, span.start) and is_stop(plan, order, span.end)
@@ -142,6 +178,7 @@ fn sweep(plan: Plan, order: [Size], spans: [Span]) -> Fault? {
 
   claim if result is some(fault) { fault.is_real(plan) }
   claim if result is none { has_no_overlap(plan) }
+  claim if result is none { are_located(plan, order, owners, order.size) }
   claim if result is none {
     every a in spans {
       (every b in spans { not spans_cross(a, b) })
@@ -164,6 +201,8 @@ fn sweep(plan: Plan, order: [Size], spans: [Span]) -> Fault? {
     invariant if first_overlap is none {
       take_turns(spans_of(spans, cut), none) and has_no_overlap_before(plan, line)
     }
+
+    invariant if first_overlap is none { are_located(plan, order, owners, passed) }
 
     invariant every i in 0..passed {
       every span in spans { not span.passes(position(plan, order[i])) }
@@ -207,6 +246,8 @@ fn sweep(plan: Plan, order: [Size], spans: [Span]) -> Fault? {
     proof cut_after_corner(spans, old_cut, next_span, line, at, low, high, count, cut)
     if first_overlap is none {
       inside = if low > 0 { spans[cut[low - 1]].parcel_above() } else { none }
+      owners[corner] = inside
+      proof corner_is_land_of_parcel_below(plan, spans, old_cut, next_span, line, at, low, high)
       first_overlap = find_overlap(spans[next_span..next_span + count], inside, corner)
       proof no_overlap_up_to_corner(plan, spans, old_cut, next_span, line, at)
       proof if first_overlap is none {

@@ -1,6 +1,7 @@
 import random
 import ./model
 import ./survey
+import ./villages
 
 // Corner xy is at (x, y), for x and y from 0 to 5.
 fn lattice() -> Text {
@@ -56,5 +57,26 @@ test "the sweep agrees with trying every pair" (seed: u32) {
     is_sound = model.is_sound(read.plan)
     expect (find_fault(read.plan) is none) == is_sound
     if is_sound { text = longer }
+  }
+}
+
+test "a monument is found in a parcel, in a hole, on an island or outside" {
+  plan =
+    survey.parse(lattice() + "parcel a: 00 50 55 05\nhole 11 41 44 14\nparcel b: 22 32 23").plan
+  monuments = [(500, 500), (1500, 1500), (2100, 2100), (5001, 0)].map(((x, y)) => Corner {
+    at: Point { x, y },
+  })
+
+  expect locate(plan, monuments[..]) == [0, none, 1, none]
+}
+
+// On so small a tangle, many of the points are in line with a corner.
+test "locating every free point agrees with trying every side" (seed: u32) {
+  plan = villages.tangle(12, seed).plan
+  points = List.filled_by(14 * 14, i => Point { x: i / 14 - 7, y: i % 14 - 7 })
+  free = points.filter(point => not model.is_on_boundary(plan, point))
+  for i, owner in locate(plan, free.map(at => Corner { at })) {
+    names: List<Text> = if owner is some(parcel) { [plan.parcels[parcel].name] } else { [] }
+    expect names == model.parcels_at(plan, free[i])
   }
 }

@@ -52,11 +52,8 @@ fn find_touched_monument(survey: Survey) -> layout.Fault? {
     every monument in survey.unused_monuments { not is_on_boundary(survey.plan, monument.at) }
   }
 
-  if survey.unused_monuments.is_empty() { return none }
-  layout.find_fault(Plan {
-    corners: survey.plan.corners + survey.unlisted(),
-    parcels: survey.plan.parcels,
-  })
+  _ = layout.locate(survey.plan, survey.unlisted()) catch fault { return fault }
+  none
 }
 
 // Says what's wrong, for a fault that `pack` found in this survey.

@@ -116,6 +116,13 @@ pub spec fn has_no_overlap(plan: Plan) -> Bool {
   }
 }
 
+// The point is in this parcel and no other, or in none at all.
+pub spec fn is_land_of(plan: Plan, point: Point, owner: Size?) -> Bool {
+  every parcel: Size {
+    winding_number(plan, parcel, spot_at(point)) == Int(owner == parcel)
+  }
+}
+
 // The point is in the same parcel afterward, or still in none, and isn't on a boundary.
 pub spec fn is_on_same_land(before: Plan, after: Plan, point: Point) -> Bool {
   not is_on_boundary(after, point) and every parcel: Size {
