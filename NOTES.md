@@ -5,7 +5,6 @@
 - **What is a parcel's allowed error?** The spec gives no figure. It's 0.1% of the surveyed area, unless the command line or the parcel gives another.
 - **How near is a "nearby" grid position?** Within 0.5 m of the surveyed one, unless the command line gives another distance.
 - **What does the team's data look like?** The spec names no format, so the survey is a plain text file, in meters on a flat projection, to the millimeter. Degrees would be taken for meters, and a file that's cut short is read as far as it goes. Should it name its unit, and mark its end?
-- **Should a monument that no parcel lists be on the map?** It's left out, and only counted as unused. A boundary that misses it by even a fraction of a millimeter may be rounded past it. Showing it needs a new map format, or such a survey could be refused.
 - **Are parcels neighbors if a corner of one almost lies on the other's side?** On a slanted side, it can seldom lie there exactly. Just across, the survey is refused. Just short, it's accepted without a warning, and they don't share that boundary. Gaps below some width could be refused.
 - **Will the statement be opened in Excel?** It's plain UTF-8, for other programs. Excel needs a byte order mark to show Zoë, and changes names such as 007 and 12/3.
 - **Should the exact map be kept when it's the smaller one?** The rounded one is always kept. For plots laid out in whole meters it can be 2% larger, and `--max-shift 0` gives the exact one.
@@ -20,6 +19,7 @@
 7. A damaged map is refused, and never crashes its reader.
 8. A map that's already on a phone stays readable, and a viewer that's already there can read new maps.
 9. `pack` never replaces a file that isn't a map.
+10. Every monument is on the same parcel's land, or the same boundary, on the map as in the survey.
 
 ## Other rules
 - A coordinate that isn't a whole number of millimeters is refused, and never rounded. So is one beyond a million kilometers, which keeps the arithmetic exact. Trailing zeros and exponents are accepted, as in 1.2300 and 4.1e6.
@@ -28,6 +28,7 @@
 - A hole may touch its outline or another hole at a corner, but not along a side. Give two enclaves that adjoin as one hole.
 - A ring may repeat its first corner at its end, but no other.
 - Corners that no parcel uses are left out of the map, even monuments. The summary on standard error counts them. The rules on sides and on two corners in one place still apply to such a monument, but not to other unused corners.
+- A side that passes near a monument is held back at both ends, however long it is. Each end moves less than half of the gap, so not at all if that's 2 mm or less.
 - The map keeps parcels' names and which corners are monuments, but not corners' names or allowances. Outlines are stored counterclockwise, and holes clockwise.
 - Parcels' names are unique, and may have spaces, colons and #. But one with a colon, three or more corners and then a # is taken for a parcel with a comment after it, and refused. In the statement, a name that a spreadsheet would run as a formula gets a ' before it.
 - The same survey and options always give the same map.

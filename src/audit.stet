@@ -4,7 +4,8 @@ import ./geometry { Area, Distance }
 import ./layout
 import ./plan { Corner, Plan, parcel_area, true_area }
 import ./soundness {
-  has_no_overlap, have_same_neighbors, meets_only_at_corners, neighbors_are_kept,
+  has_all_its_corners, has_no_overlap, have_same_neighbors, is_on_same_land, meets_only_at_corners,
+  neighbors_are_kept,
 }
 import ./survey { Survey }
 import ./tolerance { Tolerance }
@@ -17,7 +18,12 @@ pub data Limits {
 // One parcel's line in the statement.
 pub data Account { surveyed: Area, decoded: Area, allowed_error: Area }
 
-pub type Breach = parcels_changed | corner_moved(Size) | area_changed(Size) | unsound(layout.Fault)
+pub type Breach =
+  | parcels_changed
+  | corner_moved(Size)
+  | area_changed(Size)
+  | unsound(layout.Fault)
+  | monument_on_other_land
 
 pub fn Limits.tolerance_of(self, survey: Survey, parcel: Size) -> Tolerance {
   survey.tolerances[parcel] else @tolerance
@@ -25,8 +31,11 @@ pub fn Limits.tolerance_of(self, survey: Survey, parcel: Size) -> Tolerance {
 
 // Returns an account for each parcel.
 pub fn audit(survey: Survey, limits: Limits, decoded: Plan) -> List<Account> fails Breach {
-  claim succeeds == (keeps_limits(survey, limits, decoded) and layout.find_fault(decoded) is none)
-  claim if succeeds and meets_only_at_corners(survey.plan) {
+  claim succeeds
+    == (keeps_limits(survey, limits, decoded)
+      and layout.find_fault(decoded) is none
+      and keeps_monuments(survey, decoded))
+  claim if succeeds and meets_only_at_corners(survey.plan) and has_all_its_corners(survey.plan) {
     keeps_promises(survey, limits, decoded)
   } by {
     neighbors_are_kept(survey.plan, decoded)
@@ -59,7 +68,17 @@ pub fn audit(survey: Survey, limits: Limits, decoded: Plan) -> List<Account> fai
   }
 
   if layout.find_fault(decoded) is some(fault) { fail :unsound(fault) }
+  if not keeps_monuments(survey, decoded) { fail :monument_on_other_land }
   accounts
+}
+
+fn keeps_monuments(survey: Survey, decoded: Plan) -> Bool {
+  claim if result and has_all_its_corners(survey.plan) and has_all_its_corners(decoded) {
+    monuments_keep_their_land(survey, decoded)
+  }
+
+  monuments = survey.unlisted()
+  (layout.locate(decoded, monuments) == layout.locate(survey.plan, monuments)) catch _ { false }
 }
 
 pub spec fn keeps_promises(survey: Survey, limits: Limits, decoded: Plan) -> Bool {
@@ -67,6 +86,11 @@ pub spec fn keeps_promises(survey: Survey, limits: Limits, decoded: Plan) -> Boo
     and meets_only_at_corners(decoded)
     and has_no_overlap(decoded)
     and have_same_neighbors(survey.plan, decoded)
+    and monuments_keep_their_land(survey, decoded)
+}
+
+spec fn monuments_keep_their_land(survey: Survey, decoded: Plan) -> Bool {
+  every monument in survey.unused_monuments { is_on_same_land(survey.plan, decoded, monument.at) }
 }
 
 // Every parcel has the same name and lists the same corners as before, and no corner or area has

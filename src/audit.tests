@@ -12,6 +12,8 @@ const hamlet = """
   corner g 20.2 4
   corner h 22 4
   corner i 22 6
+  corner stone 9.95 8 fixed
+  corner post 5 10.02 fixed
   parcel west: a b c d
   parcel east: b e f c
   allow 2m2
@@ -50,6 +52,13 @@ test "a parcel can't gain a neighbor, or cross one" {
   expect audit_after_moving("g", 20_001, 4_000).size == 3
   expect audit_after_moving("g", 20_000, 4_000) fails :unsound(:on_side(_, _))
   expect audit_after_moving("g", 19_999, 4_000) fails :unsound(:crossing(_, _))
+}
+
+test "a boundary can't reach or pass a monument that no parcel lists" {
+  expect audit_after_moving("c", 9_938, 10_000).size == 3
+  expect audit_after_moving("c", 9_937, 10_000) fails :monument_on_other_land
+  expect audit_after_moving("d", 0, 10_039).size == 3
+  expect audit_after_moving("d", 0, each(10_040, 10_041)) fails :monument_on_other_land
 }
 
 test "a parcel can't be lost or renamed" {
