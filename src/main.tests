@@ -112,6 +112,30 @@ test "the map and the statement are those for the options that were given" (
   })
 }
 
+test "a square that rounding doesn't make smaller is saved exactly" with scenarios {
+  with_tool(() => {
+    write_file("in", plot)
+    expect run_command("pack in -o map") == CommandResult {
+      stdout: "{heading}Plot 1,576.0000000,576.0000000,0.0000000,0.5760000\n",
+      stderr: "packed 1 parcel with 4 corners into 26 bytes\n",
+    }
+
+    expect run_command("unpack map").stdout == """
+      corner 1 0.000 0.000
+      corner 2 24.000 0.000
+      corner 3 24.000 24.000
+      corner 4 0.000 24.000
+      parcel Plot 1: 1 2 3 4
+
+      """
+
+    // Here the two maps are the same size.
+    write_file("in", plot.replace("24", "12"))
+    expect run_command("pack in -o map").stdout
+      == "{heading}Plot 1,144.0000000,144.0000000,0.0000000,0.1440000\n"
+  })
+}
+
 test "a bad survey is refused, and the old map stays" with scenarios {
   with_tool(() => {
     write_file("typo", two_fields + "parcel x: a b z")
