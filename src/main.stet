@@ -86,6 +86,13 @@ fn pack(file: cli.File, options: PackOptions) {
     }
   }
 
+  // A map that has moved any corner is smaller than the exact one.
+  claim before io.save(_, saved, _) {
+    any survey.parse(_) returned surveyed {
+      packed.decode(saved) == surveyed.plan or saved.size < packed.encode(surveyed.plan).size
+    }
+  }
+
   // A map is never saved over its survey.
   claim before io.save(path, _, _) {
     any io.is_same_file(from, to) returned is_same {

@@ -129,6 +129,40 @@ test "a monument only holds back the ends of the side that it's near" {
   }
 }
 
+// Returns size by size plots that are laid out in whole meters.
+fn block(size: Int, width: Int, depth: Int) -> Survey {
+  var text = ""
+  for x in 0..=size {
+    for y in 0..=size {
+      text.add("corner {x},{y} {x * width} {y * depth}\n")
+      if x > 0 and y > 0 {
+        text.add("parcel {x}/{y}: {x - 1},{y - 1} {x},{y - 1} {x},{y} {x - 1},{y}\n")
+      }
+    }
+  }
+
+  parse(text)
+}
+
+test "the rounded map is saved just if it's smaller than the exact one" (seed: u32, shift: u16) {
+  var rng = random.new(seed)
+  plots = block(1 + rng.below(5), 1 + rng.below(40), 1 + rng.below(40))
+  for survey in [plots, villages.tangle([30, 5000][seed % 2], seed)] {
+    exact = pack(survey, Limits { tolerance: :percent(0), max_shift: 0 }).bytes
+    expect viewer.read(exact) == survey.plan
+    for max_shift in [shift, 500] {
+      limits = Limits { tolerance: tolerances[rng.below(tolerances.size)], max_shift }
+      rounded = packed.encode(round(survey, limits))
+      expect pack(survey, limits).bytes == if rounded.size < exact.size { rounded } else { exact }
+    }
+  }
+}
+
+test "a block of 24 m by 16 m plots is saved exactly" {
+  survey = block(40, 24, 16)
+  expect pack_and_check(survey, :percent(0.1), 500) == survey.plan
+}
+
 test "the largest parcel stays in range" {
   corners = "corner a -1000000000 -1000000000\ncorner b 1000000000 -1000000000\n"
     + "corner c 1000000000 1000000000\ncorner d -1000000000 1000000000\n"
