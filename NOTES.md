@@ -7,7 +7,6 @@
 - **What does the team's data look like?** The spec names no format, so the survey is a plain text file, in meters on a flat projection, to the millimeter. Degrees would be taken for meters, and a file that's cut short is read as far as it goes. Should it name its unit, and mark its end?
 - **Are parcels neighbors if a corner of one almost lies on the other's side?** On a slanted side, it can seldom lie there exactly. Just across, the survey is refused. Just short, it's accepted without a warning, and they don't share that boundary. Gaps below some width could be refused.
 - **Will the statement be opened in Excel?** It's plain UTF-8, for other programs. Excel needs a byte order mark to show Zoë, and changes names such as 007 and 12/3.
-- **Should the exact map be kept when it's the smaller one?** The rounded one is always kept. For plots laid out in whole meters it can be 2% larger, and `--max-shift 0` gives the exact one.
 
 ## Rules that must always hold
 1. My parcel's area on the phone differs from its surveyed area by no more than its allowed error, measured with exact integers.
@@ -20,6 +19,7 @@
 8. A map that's already on a phone stays readable, and a viewer that's already there can read new maps.
 9. `pack` never replaces a file that isn't a map.
 10. Every monument is on the same parcel's land, or the same boundary, on the map as in the survey.
+11. A map that has moved any corner is smaller than the exact one.
 
 ## Other rules
 - A coordinate that isn't a whole number of millimeters is refused, and never rounded. So is one beyond a million kilometers, which keeps the arithmetic exact. Trailing zeros and exponents are accepted, as in 1.2300 and 4.1e6.

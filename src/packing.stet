@@ -35,10 +35,14 @@ pub fn pack(survey: Survey, limits: Limits) -> PackedMap fails layout.Fault {
 
   if layout.find_fault(survey.plan) is some(fault) { fail fault }
   if find_touched_monument(survey) is some(fault) { fail fault }
-  bytes = packed.encode(round(survey, limits))
+  rounded = packed.encode(round(survey, limits))
+  exact = packed.encode(survey.plan)
+  is_rounded = rounded.size < exact.size
+  bytes = if is_rounded { rounded } else { exact }
 
   // What's audited is what a phone will decode, so a bug in any step above stops here.
   decoded = packed.decode(bytes) catch _ { panic("the packed map can't be read back") }
+  if not is_rounded and decoded != survey.plan { panic("the exact map isn't exact") }
   accounts = audit.audit(survey, limits, decoded) catch breach {
     panic("the packed map breaks a promise: {breach}")
   }

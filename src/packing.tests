@@ -8,17 +8,28 @@ import ./tolerance { Tolerance }
 import ./viewer
 import ./villages
 
-// Packs a survey, checks every promise by the slow model, and returns the decoded plan.
+// Checks the saved map and the rounded one by the slow model, and returns the rounded plan. So the
+// search is tested even on a survey whose exact map is saved.
 fn pack_and_check(survey: Survey, tolerance: Tolerance, max_shift: Distance) -> Plan {
-  map = pack(survey, Limits { tolerance, max_shift })
-  decoded = viewer.read(map.bytes)
-  expect decoded == packed.decode(map.bytes)
+  limits = Limits { tolerance, max_shift }
+  map = pack(survey, limits)
+  expect map.accounts == check_map(survey, limits, map.bytes)
+
+  rounded = packed.encode(round(survey, limits))
+  if rounded != map.bytes { _ = check_map(survey, limits, rounded) }
+  viewer.read(rounded)
+}
+
+// Checks every promise, and returns the accounts that this map should have.
+fn check_map(survey: Survey, limits: Limits, bytes: [u8]) -> List<Account> {
+  decoded = viewer.read(bytes)
+  expect decoded == packed.decode(bytes)
   expect decoded.parcels == survey.plan.parcels and model.is_sound(decoded)
 
   for i, corner in survey.plan.corners {
     moved = decoded.corners[i]
     (dx, dy) = (i128(moved.at.x - corner.at.x), i128(moved.at.y - corner.at.y))
-    expect dx * dx + dy * dy <= i128(max_shift) * max_shift
+    expect dx * dx + dy * dy <= i128(limits.max_shift) * limits.max_shift
     if corner.is_fixed { expect moved == corner }
   }
 
@@ -27,18 +38,16 @@ fn pack_and_check(survey: Survey, tolerance: Tolerance, max_shift: Distance) -> 
     expect model.parcels_at(decoded, monument.at) == model.parcels_at(survey.plan, monument.at)
   }
 
-  for i, account in map.accounts {
+  List.filled_by(decoded.parcels.size, i => {
     (before, after) = (model.area(survey.plan, i), model.area(decoded, i))
-    expect account.surveyed == before and account.decoded == after
-    allowed = match survey.tolerances[i] else tolerance {
+    allowed_error = match survey.tolerances[i] else limits.tolerance {
       :percent(share) => before * share.units / 100_000_000
       :square_meters(limit) => 2 * i128(limit.units)
     }
 
-    expect account.allowed_error == allowed and (after - before).abs() <= allowed
-  }
-
-  decoded
+    expect (after - before).abs() <= allowed_error
+    Account { surveyed: before, decoded: after, allowed_error }
+  })
 }
 
 fn mean_level(plan: Plan) -> F64 {
@@ -160,7 +169,11 @@ test "the rounded map is saved just if it's smaller than the exact one" (seed: u
 
 test "a block of 24 m by 16 m plots is saved exactly" {
   survey = block(40, 24, 16)
-  expect pack_and_check(survey, :percent(0.1), 500) == survey.plan
+  map = pack(survey, Limits { tolerance: :percent(0.1), max_shift: 500 })
+  expect viewer.read(map.bytes) == survey.plan
+  area = 2 * 24_000 * 16_000
+  expect map.accounts
+    == List.filled(1600, Account { surveyed: area, decoded: area, allowed_error: area / 1000 })
 }
 
 test "the largest parcel stays in range" {
