@@ -1,12 +1,7 @@
 # Notes
 
 ## Open questions about the spec
-- **Is a holding one parcel?** The spec uses both words. Here they mean the same, so someone who owns three parcels has three separate allowances, and no limit on their sum.
-- **What is a parcel's allowed error?** The spec gives no figure. It's 0.1% of the surveyed area, unless the command line or the parcel gives another.
-- **How near is a "nearby" grid position?** Within 0.5 m of the surveyed one, unless the command line gives another distance.
-- **What does the team's data look like?** The spec names no format, so the survey is a plain text file, in meters on a flat projection, to the millimeter. Degrees would be taken for meters, and a file that's cut short is read as far as it goes. Should it name its unit, and mark its end?
-- **Are parcels neighbors if a corner of one almost lies on the other's side?** On a slanted side, it can seldom lie there exactly. Just across, the survey is refused. Just short, it's accepted without a warning, and they don't share that boundary. Gaps below some width could be refused.
-- **Will the statement be opened in Excel?** It's plain UTF-8, for other programs. Excel needs a byte order mark to show Zoë, and changes names such as 007 and 12/3.
+None.
 
 ## Rules that must always hold
 1. My parcel's area on the phone differs from its surveyed area by no more than its allowed error, measured with exact integers.
