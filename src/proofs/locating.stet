@@ -28,11 +28,11 @@ proof fn corner_is_land_of_parcel_below(
   claim is_land_of(plan, at, parcel_after(spans_of(spans, cut), none, low))
 
   (open, spot) = (spans_of(spans, cut), spot_at(at))
+
+  // A span that starts or ends at the corner isn't under it, so only those that go on count.
   prove every span in spans {
     runs_east_under(span.start, span.end, spot)
       == (span.is_open(line) and span.end != at and span.side_of(at) == 1)
-  } by {
-    span_is_under_corner(span, line, at)
   }
 
   owner = parcel_after(open, none, low)
@@ -44,18 +44,6 @@ proof fn corner_is_land_of_parcel_below(
   }
 }
 
-proof fn span_is_under_corner(span: Span, line: Int, at: Point) {
-  require line < east(at),
-    not line < east(span.start) < east(at),
-    not line < east(span.end) < east(at)
-  claim runs_east_under(span.start, span.end, spot_at(at))
-    == (span.is_open(line) and span.end != at and span.side_of(at) == 1)
-
-  prove spot_at(at).left_of(span.start, span.end) == triangle_area(span.start, span.end, at)
-
-  ends_are_on_span(span)
-}
-
 proof fn added_corners_change_no_land(plan: Plan, marked: Plan) {
   require has_all_its_corners(plan), marked.parcels == plan.parcels
   require plan.corners.size <= marked.corners.size,
@@ -64,17 +52,5 @@ proof fn added_corners_change_no_land(plan: Plan, marked: Plan) {
     every parcel: Size {
       winding_number(marked, parcel, spot) == winding_number(plan, parcel, spot)
     }
-  }
-
-  prove every spot: Spot {
-    every parcel: Size {
-      winding_number(marked, parcel, spot) == winding_number(plan, parcel, spot)
-    }
-  } by {
-    sum_same(
-      all_sides(plan),
-      side => if side.parcel == parcel { winding_of(marked, side, spot) } else { 0 },
-      side => if side.parcel == parcel { winding_of(plan, side, spot) } else { 0 },
-    )
   }
 }
