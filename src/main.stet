@@ -102,7 +102,10 @@ fn pack(file: cli.File, options: PackOptions) {
 
   // The last look at --out comes after the slow work, and found no ordinary file there, or one that
   // begins as a map does.
-  claim after packing.pack(_, _) returned _ { io.stat called }
+  claim before io.save(path, _, _) {
+    after packing.pack(_, _) returned _ { may_replace(path) returned true }
+  }
+
   claim before io.save(path, _, _) {
     last io.stat(looked_at) returned found
       and looked_at == path
