@@ -1,7 +1,8 @@
 # Notes
 
 ## Open questions about the spec
-None.
+- **Does a corner join a side that two rings share, if just one of them lists it?** It doesn't, since that ring would then pass it twice.
+- **Which comes first, of two corners that are equally far along a side?** The one that was made first, going the way of the first ring with that side. Its neighbor lists them the other way around.
 
 ## Rules that must always hold
 1. My parcel's area on the phone differs from its surveyed area by no more than its allowed error, measured with exact integers.
@@ -15,10 +16,13 @@ None.
 9. `pack` never replaces a file that isn't a map.
 10. Every monument is on the same parcel's land, or the same boundary, on the map as in the survey.
 11. A map that has moved any corner is smaller than the exact one.
+12. `pack` accepts every survey that `import` prints.
+13. Joining never moves a monument, nor any other position farther than the snap.
+14. Joining never changes a parcel's area by more than its allowed error, or without saying so.
 
 ## Other rules
-- A coordinate that isn't a whole number of millimeters is refused, and never rounded. So is one beyond a million kilometers, which keeps the arithmetic exact. Trailing zeros and exponents are accepted, as in 1.2300 and 4.1e6.
-- A corner that lies exactly on another parcel's side is refused until that parcel lists it too. Two corners in one place are refused, and not merged.
+- In a survey, a coordinate that isn't a whole number of millimeters is refused, and never rounded. One beyond a million kilometers is refused by `import` too, which keeps the arithmetic exact. Trailing zeros and exponents are accepted, as in 1.2300 and 4.1e6.
+- `pack` refuses a corner that lies exactly on another parcel's side, until that parcel lists it too. It refuses two corners in one place, and doesn't merge them.
 - Parcels that are close but share no corner aren't neighbors, and a gap always stays between them.
 - A hole may touch its outline or another hole at a corner, but not along a side. Give two enclaves that adjoin as one hole.
 - A ring may repeat its first corner at its end, but no other.
@@ -29,3 +33,11 @@ None.
 - The same survey and options always give the same map.
 - The map is saved before the statement is printed.
 - `--out` is checked before the survey's lines are, and again just before the map is saved. `/dev/stdout` and `/dev/fd/3` are links, so they're refused when they lead to an ordinary file that isn't a map.
+- `--snap` is in whole millimeters, as `--max-shift` is.
+- `import` judges whether a file is in degrees by its rounded coordinates, monuments included. If some features can't be read, it lists them, and judges by the positions that it could read.
+- A GeoJSON ring needn't be closed. Its closing position is dropped before joining, so it can't become a different corner from the first.
+- A Polygon with no rings, a MultiPolygon with no parts and a file with no parcels are faults. So is a member that's given twice, if it's one that `import` reads.
+- A monument needs no name. Its `allow` is ignored, and its name is only used in messages.
+- Names and `allow` are trimmed of all Unicode's spaces. `allow` has to be text with its unit, so a bare number is a fault.
+- It's parcels' names that can't repeat, so a Polygon `A (1)` clashes with a MultiPolygon `A` that has two parts, and a Polygon `A` doesn't. A name such as `A: 1 2 9 #3` is impossible only if the survey has those corners.
+- A ring has collapsed if it's left with fewer than three corners, passes one twice or encloses no area. A parcel whose holes leave it no area is listed with those. Only the first crossing or overlap is reported.
