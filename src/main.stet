@@ -3,6 +3,7 @@ import cli
 import io
 import system
 import ./audit { Limits, keeps_promises, states_areas }
+import ./geojson
 import ./geometry { Meters }
 import ./packed
 import ./packing
@@ -24,13 +25,17 @@ claim never uses files except [files.read, io.save]
 data Options { command: Command }
 
 type Command =
-  | pack(survey: cli.File, PackOptions)  // write a packed map, and print the statement of areas
-  | unpack(map: cli.File)                // print a packed map in the survey's format
+  | pack(survey: cli.File, PackOptions)   // write a packed map, and print the statement of areas
+  | unpack(map: cli.File, UnpackOptions)  // print a packed map in the survey's format
 
 data PackOptions {
   out: cli.File,                         // where to write the packed map
   tolerance: Tolerance = :percent(0.1),  // each parcel's allowed error, as in 0.1% or 2.5m2
   max_shift: Shift = 0.5,                // how many meters a corner may move
+}
+
+data UnpackOptions {
+  geojson: Bool,  // print GeoJSON instead, for a mapping program
 }
 
 type Shift = Meters where 0 <= it <= 1_000_000_000
@@ -188,13 +193,13 @@ fn summary(surveyed: survey.Survey, size: Size) -> Text {
   text
 }
 
-fn unpack(file: cli.File) {
+fn unpack(file: cli.File, options: UnpackOptions) {
   bytes = read(file)
   plan = packed.decode(bytes) catch damage {
     fail Failure.bad_input("{file.text()}: {damage.message}")
   }
 
-  print(survey.format(plan))
+  print(if options.geojson { geojson.format(plan) } else { survey.format(plan) })
 }
 
 fn read(file: cli.File) -> List<u8> {
@@ -210,7 +215,7 @@ fn print(text: Str) {
 fn run(command: Command) {
   match command {
     :pack(file, options) => pack(file, options)
-    :unpack(file) => unpack(file)
+    :unpack(file, options) => unpack(file, options)
   }
 }
 

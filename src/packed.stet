@@ -24,7 +24,7 @@ import cursor/low_bits
 import ./geometry { Coordinate, Point }
 import ./grid { Level, level_of, max_level }
 import ./number_code { Code, Number }
-import ./plan { Corner, Parcel, Plan, Ring, is_name }
+import ./plan { Corner, Parcel, Plan, Ring, can_draw, is_name }
 
 pub const magic = "PCL1"
 
@@ -203,12 +203,6 @@ pub fn decode(bytes: [u8]) -> Plan fails Damage {
   end = bytes.size - 4
   if end < magic.size or bytes.le32(end) != crc.crc32(0, bytes[..end]) { fail :bad_checksum }
   read_stream(bytes[magic.size..end]) catch cursor.Error(_) { fail :malformed }
-}
-
-spec fn can_draw(parcel: Parcel, corner_count: Int) -> Bool {
-  parcel.rings.size >= 1 and every ring in parcel.rings {
-    ring.size >= 3 and every corner in ring { corner < corner_count }
-  }
 }
 
 // No count is trusted with memory. Lists grow as their items are read, and each item takes bits.

@@ -22,6 +22,12 @@ pub fn is_name(name: Str) -> Bool {
   not name.is_empty() and name == name.trim() and not name.chars.any(c => c.is_unsafe_to_print())
 }
 
+pub spec fn can_draw(parcel: Parcel, corner_count: Int) -> Bool {
+  parcel.rings.size >= 1 and every ring in parcel.rings {
+    ring.size >= 3 and every corner in ring { corner < corner_count }
+  }
+}
+
 pub fn Plan.sides(self) -> List<Side> {
   claim result == all_sides(self)
 
