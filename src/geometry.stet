@@ -82,9 +82,13 @@ fn straddles(a: Point, b: Point, c: Point, d: Point) -> Bool {
 }
 
 pub fn Point.is_within(self, distance: Distance, other: Point) -> Bool {
-  dx = i128(@x - other.x)
-  dy = i128(@y - other.y)
-  dx * dx + dy * dy <= i128(distance) * distance
+  squared_distance(self, other) <= i128(distance) * distance
+}
+
+pub fn squared_distance(a: Point, b: Point) -> i128 {
+  dx = i128(a.x - b.x)
+  dy = i128(a.y - b.y)
+  dx * dx + dy * dy
 }
 
 // Returns the exact area in square meters, which takes seven decimal places.
