@@ -1,5 +1,5 @@
 import random
-import ./geometry { max_coordinate }
+import ./geometry { Point, max_coordinate }
 import ./model
 import ./survey
 import ./villages
