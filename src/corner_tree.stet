@@ -80,3 +80,17 @@ fn Tree.add_node(edit self, start: Int, end: Int, reach: [Distance]) {
   @nodes[index].second_child = @nodes.size
   @add_node(middle, end, reach)
 }
+
+// Visits each corner that has the segment within its reach, and some others that are near it.
+pub fn Tree.each_near(self, segment: Segment, visit: fn(Size)) {
+  var waiting: List<Size> = [0]
+  while waiting.pop() is some(index) {
+    node = @nodes[index]
+    if segment.clears(node, F64(node.longest_reach + 1)) { continue }
+    if node.is_leaf() {
+      for item in @items[node.start..node.end] { visit(item.corner) }
+    } else {
+      waiting.extend([node.second_child, index + 1])
+    }
+  }
+}

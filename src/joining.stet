@@ -1,12 +1,28 @@
 // Joins parcels that were drawn one by one, so that neighbors list the same corners.
-import ./geometry { Point, squared_distance }
-import ./plan { Corner, Parcel, Plan, Ring }
+import big
+import ./corner_tree { Segment, Tree }
+import ./geometry { Distance, Point, squared_distance, turn }
+import ./plan { Corner, Parcel, Plan, Ring, next_in }
 
 // In millimeters.
 pub type Snap = Int where 0 <= it <= 1000
 
 // Rings keep their start and direction. The result needn't be sound, and a ring may have collapsed.
-pub fn join(drawn: Plan, snap: Snap) -> Plan { merge_corners(drawn, snap) }
+pub fn join(drawn: Plan, snap: Snap) -> Plan {
+  var plan = merge_corners(drawn, snap)
+  if plan.corners.is_empty() { return plan }
+  tree = Tree.new(plan.corners, List.filled(plan.corners.size, Distance(snap)))
+
+  // A corner only joins one side at a time, and a monument may be between two.
+  for _ in 0..2 {
+    additions = find_additions(plan, tree, snap)
+    for edit parcel in plan.parcels {
+      for edit ring in parcel.rings { ring = with_additions(ring, additions) }
+    }
+  }
+
+  plan
+}
 
 fn merge_corners(drawn: Plan, snap: Snap) -> Plan {
   var made = Corners { snap }
@@ -57,4 +73,91 @@ fn Corners.nearest(self, at: Point, distance: Snap) -> Size? {
   }
 
   best?.1
+}
+
+// A side's corners, as `(from, to)`.
+type Ends = (Size, Size)
+
+// Returns the corners that join each side, in order. It has each such side in both directions.
+fn find_additions(plan: Plan, tree: Tree, snap: Snap) -> Map<Ends, List<Size>> {
+  var contacts = nearest_sides(plan, tree, snap).filter_map(contact => contact)
+  contacts.sort_by(contact => contact.along)
+
+  var additions = Map<Ends, List<Size>>()
+  for contact in contacts {
+    additions.get_or_insert(contact.side, []).push(contact.corner)
+  }
+
+  for contact in reverse contacts {
+    additions.get_or_insert((contact.side.1, contact.side.0), []).push(contact.corner)
+  }
+
+  additions
+}
+
+fn with_additions(ring: Ring, additions: Map<Ends, List<Size>>) -> Ring {
+  var longer = Ring()
+  for i, corner in ring {
+    longer.push(corner)
+    if additions.get((corner, next_in(ring, i))) is some(added) { longer.extend(added) }
+  }
+
+  longer
+}
+
+// Returns where each corner meets its nearest side. A tie goes to the side that's listed first.
+fn nearest_sides(plan: Plan, tree: Tree, snap: Snap) -> List<Contact?> {
+  // Rings are numbered through the whole plan, and a side runs the way of the first that has it.
+  var rings_with = Map<Ends, List<Int>>(), listed = Set<(Int, Size)>(), number = 0
+  for parcel in plan.parcels {
+    for ring in parcel.rings {
+      for i, from in ring {
+        to = next_in(ring, i)
+        side = if rings_with.has((to, from)) { (to, from) } else { (from, to) }
+        if from != to { rings_with.get_or_insert(side, []).push(number) }
+        listed.add((number, from))
+      }
+
+      number += 1
+    }
+  }
+
+  var nearest: List<Contact?> = List.filled(plan.corners.size, none)
+  for side, rings in rings_with {
+    tree.each_near(Segment.of(plan.corners[side.0].at, plan.corners[side.1].at), corner => {
+      contact = Contact.find(plan.corners, corner, side, snap) else return
+      if rings.any(ring => listed.has((ring, corner))) { return }
+      if nearest[corner] is some(best) and not contact.is_nearer_than(best) { return }
+      nearest[corner] = contact
+    })
+  }
+
+  nearest
+}
+
+// Where a corner lies beside a side. To keep them whole, `along` and `gap` are multiplied by the
+// side's length.
+type Contact { corner: Size, side: Ends, along: i128, gap: i128, squared_length: i128 }
+
+// Returns none unless the corner is within the snap of the side, and strictly between its ends.
+fn Contact.find(corners: [Corner], corner: Size, side: Ends, snap: Snap) -> Contact? {
+  (at, from, to) = (corners[corner].at, corners[side.0].at, corners[side.1].at)
+  along = i128(at.x - from.x) * (to.x - from.x) + i128(at.y - from.y) * (to.y - from.y)
+  squared_length = squared_distance(from, to)
+  if not 0 < along < squared_length { return none }
+
+  // A gap that's too large to square is far beyond any snap.
+  gap = turn(from, to, at).abs()
+  if (try gap.checked_mul(gap)) > squared_length * snap * snap { return none }
+  Contact { corner, side, along, gap, squared_length }
+}
+
+fn Contact.is_nearer_than(self, other: Contact) -> Bool {
+  product(@gap * @gap, other.squared_length)
+      .compare(product(other.gap * other.gap, @squared_length))
+    < 0
+}
+
+fn product(a: i128, b: i128) -> big.Integer {
+  big.Integer.from_i128(a).mul(big.Integer.from_i128(b))
 }

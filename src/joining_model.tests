@@ -1,9 +1,14 @@
 // Joining, as slowly and plainly as README.md words it, and drawings to try it on.
+import big
 import random
 import ./geometry { Point }
 import ./plan { Corner, Parcel, Plan, Ring }
 
 pub fn join(drawn: Plan, snap: Int) -> Plan {
+  list_corners_on_sides(list_corners_on_sides(merge_corners(drawn, snap), snap), snap)
+}
+
+fn merge_corners(drawn: Plan, snap: Int) -> Plan {
   var corners = List<Corner>(), parcels = copy drawn.parcels
   for corner in drawn.corners {
     if corner.is_fixed { corners.push_unique(corner) }
@@ -30,6 +35,53 @@ pub fn join(drawn: Plan, snap: Int) -> Plan {
 
   Plan { corners, parcels }
 }
+
+fn list_corners_on_sides(take plan: Plan, snap: Int) -> Plan {
+  rings = plan.parcels.flat_map(parcel => copy parcel.rings)
+  points = plan.corners.map(corner => corner.at)
+  chosen = List.filled_by(points.size, corner => nearest_side(corner, points, rings, snap))
+  for edit parcel in plan.parcels {
+    for edit ring in parcel.rings {
+      ring = sides(ring).flat_map(((a, b)) => {
+        [a] + corners_on(a, b, chosen, points) + corners_on(b, a, chosen, points).reversed()
+      })
+    }
+  }
+
+  plan
+}
+
+fn sides(ring: Ring) -> List<(Size, Size)> {
+  List.filled_by(ring.size, i => (ring[i], ring[(i + 1) % ring.size]))
+}
+
+fn corners_on(a: Size, b: Size, chosen: [(Size, Size)?], points: [Point]) -> List<Size> {
+  corners: List<Size> = List.filled_by(points.size, i => i)
+  corners.filter(i => chosen[i] == (a, b)).sorted_by(i => dot(points[a], points[b], points[i]))
+}
+
+fn nearest_side(corner: Size, points: [Point], rings: [Ring], snap: Int) -> (Size, Size)? {
+  own = rings.filter(ring => ring.has(corner)).flat_map(ring => sides(ring))
+  var best: (Size, Size)? = none, least = Fraction { top: whole(snap * snap), bottom: whole(1) }
+  for (from, to) in rings.flat_map(ring => sides(ring)) {
+    (p, a, b) = (points[corner], points[from], points[to])
+    if own.has((from, to)) or own.has((to, from)) or dot(a, b, p) <= 0 or dot(b, a, p) <= 0 {
+      continue
+    }
+
+    // By Pythagoras, this is the square of its distance from the side.
+    (along, bottom) = (whole(dot(a, b, p)), whole(dot(a, b, b)))
+    distance = Fraction { top: whole(dot(a, p, p)).mul(bottom).sub(along.mul(along)), bottom }
+    order = distance.top.mul(least.bottom).compare(least.top.mul(distance.bottom))
+    if order < 0 or (order == 0 and best is none) { (best, least) = ((from, to), distance) }
+  }
+
+  best
+}
+
+type Fraction { top: big.Integer, bottom: big.Integer }
+
+fn whole(n: i128) -> big.Integer { big.Integer.from_i128(n) }
 
 fn dot(origin: Point, a: Point, b: Point) -> i128 {
   i128(a.x - origin.x) * (b.x - origin.x) + i128(a.y - origin.y) * (b.y - origin.y)
