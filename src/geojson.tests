@@ -1,6 +1,4 @@
-fn collection(features: [Text]) -> Text {
-  `{"type":"FeatureCollection","features":[` + features.join(",") + "]}"
-}
+import ./features { collection, shape }
 
 const triangle = "[[0,0],[4,0],[0,3],[0,0]]"
 
@@ -43,13 +41,13 @@ test "a coordinate is rounded as a division would round it" (digits: u32, places
 test "parts, holes, monuments and allowances are read, and the rest is ignored" {
   deep = "[".repeat(200) + "]".repeat(200)
   text = collection([
-    feature(
+    shape(
       `"lot":1.50,"allow":" 0.50m2","x":1,"x":` + deep,
       "MultiPolygon",
       "[[{triangle},[[1,1,9],[2,1,null],[1,2]]],[{triangle}]]",
     ),
-    feature(`"lot":1.50,"allow":7`, "Point", "[5,6,7]"),
-    feature(`"lot":"\u00a0 Well\n","allow":null`, "MultiPolygon", "[[{triangle}]]"),
+    shape(`"lot":1.50,"allow":7`, "Point", "[5,6,7]"),
+    shape(`"lot":"\u00a0 Well\n","allow":null`, "MultiPolygon", "[[{triangle}]]"),
   ])
   drawing = read("\u{feff}{text}", "lot")
   expect drawing.flaws == []
@@ -73,21 +71,21 @@ test "each flaw is noted with its feature" {
     ("7", "it has no geometry"),
     (`{"properties":null,"geometry":null}`, "it has no geometry"),
     (
-      feature(named, "MultiPoint", "[]"),
+      shape(named, "MultiPoint", "[]"),
       "it's a MultiPoint, and not a Polygon, MultiPolygon or Point",
     ),
-    (feature("", "Polygon", rings), no_name),
-    (feature(`"name":" "`, "Polygon", rings), no_name),
-    (feature(`"name":true`, "Polygon", rings), no_name),
-    (feature(`"name":"A","name":"B"`, "Polygon", rings), "it gives name twice"),
-    (feature(`"name":"A","allow":1`, "Polygon", rings), "its allow {Tolerance.misfit}"),
-    (feature(`"name":"A","allow":"1%\nhole"`, "Polygon", rings), "its allow {Tolerance.misfit}"),
-    (feature(named, "MultiPolygon", "[]"), "a list of parts is missing or empty"),
-    (feature(named, "Polygon", "null"), "a list of rings is missing or empty"),
-    (feature(named, "Polygon", "[[]]"), "a list of positions is missing or empty"),
-    (feature(named, "Polygon", triangle), "a position needs two numbers"),
-    (feature("", "Point", `[1,"2"]`), "a position needs two numbers"),
-    (feature("", "Point", "[1,2e9]"), "2e9 is beyond a million kilometers"),
+    (shape("", "Polygon", rings), no_name),
+    (shape(`"name":" "`, "Polygon", rings), no_name),
+    (shape(`"name":true`, "Polygon", rings), no_name),
+    (shape(`"name":"A","name":"B"`, "Polygon", rings), "it gives name twice"),
+    (shape(`"name":"A","allow":1`, "Polygon", rings), "its allow {Tolerance.misfit}"),
+    (shape(`"name":"A","allow":"1%\nhole"`, "Polygon", rings), "its allow {Tolerance.misfit}"),
+    (shape(named, "MultiPolygon", "[]"), "a list of parts is missing or empty"),
+    (shape(named, "Polygon", "null"), "a list of rings is missing or empty"),
+    (shape(named, "Polygon", "[[]]"), "a list of positions is missing or empty"),
+    (shape(named, "Polygon", triangle), "a position needs two numbers"),
+    (shape("", "Point", `[1,"2"]`), "a position needs two numbers"),
+    (shape("", "Point", "[1,2e9]"), "2e9 is beyond a million kilometers"),
   ]
   flaws = read(collection(cases.map(case => case.0)), "name").flaws
   expect flaws.map(flaw => flaw.reason) == cases.map(case => case.1)
@@ -96,7 +94,7 @@ test "each flaw is noted with its feature" {
 
 test "a file that isn't a collection of features is refused whole" {
   cases: List<(Text, Text)> = [
-    (feature("", "Point", "[1,2]"), "it isn't a GeoJSON FeatureCollection"),
+    (shape("", "Point", "[1,2]"), "it isn't a GeoJSON FeatureCollection"),
     ("[]", "it isn't a GeoJSON FeatureCollection"),
     (collection([]), "a list of features is missing or empty"),
     ("\{\n\"type\":", "line 2: must be JSON, but ends too soon"),

@@ -5,6 +5,7 @@ import system
 import ./audit { Limits, keeps_promises, states_areas }
 import ./geojson
 import ./geometry { Meters }
+import ./importing
 import ./packed
 import ./packing
 import ./plan { Corner }
@@ -25,8 +26,17 @@ claim never uses files except [files.read, io.save]
 data Options { command: Command }
 
 type Command =
+  // join a GeoJSON file's parcels, and print a survey
+  | import_geojson(file: cli.File, ImportOptions)
   | pack(survey: cli.File, PackOptions)   // write a packed map, and print the statement of areas
   | unpack(map: cli.File, UnpackOptions)  // print a packed map in the survey's format
+
+data ImportOptions {
+  name: Text = "name",  // the property that has each parcel's name
+  meters: Bool,  // accept coordinates that look like degrees
+  snap: SnapMeters = 0.01,  // how many meters apart two boundaries may be, and be joined
+  tolerance: Tolerance = :percent(0.1),  // how much joining may change an area, as in 0.1% or 2.5m2
+}
 
 data PackOptions {
   out: cli.File,                         // where to write the packed map
@@ -38,9 +48,15 @@ data UnpackOptions {
   geojson: Bool,  // print GeoJSON instead, for a mapping program
 }
 
+type SnapMeters = Meters where 0 <= it <= 1
 type Shift = Meters where 0 <= it <= 1_000_000_000
 
 Options is cli.Cli { command as "COMMAND" }
+Command is cli.Cli { import_geojson as "import" }
+
+ImportOptions is cli.Cli {
+  name as "--name PROPERTY", snap as "--snap METERS", tolerance as "--tolerance ERROR"
+}
 
 PackOptions is cli.Cli {
   out as "-o --out MAP", tolerance as "--tolerance ERROR", max_shift as "--max-shift METERS"
@@ -51,8 +67,28 @@ spec fn PackOptions.asked_limits(self) -> Limits {
   Limits { tolerance: @tolerance, max_shift: @max_shift.units }
 }
 
-// The ways that a run can fail. Each one holds the message for the user.
-type Failure = bad_input(Text) | cannot_start(Text) | write_failed(Text)
+// The ways that a run can fail. Each one holds what to tell the user.
+type Failure = bad_input(Text) | bad_features(List<Text>) | cannot_start(Text) | write_failed(Text)
+
+fn import_geojson(file: cli.File, options: ImportOptions) {
+  bytes = read(file)
+  drawing = geojson.read(bytes, options.name) catch problem {
+    fail Failure.bad_input("{file.text()}: {problem.reason}")
+  }
+
+  rules = importing.Rules {
+    snap: options.snap.units,
+    tolerance: options.tolerance,
+    is_in_meters: options.meters,
+  }
+
+  imported = importing.to_survey(drawing, rules) catch refusal {
+    fail Failure.bad_features(refusal.reasons.map(reason => "{file.text()}: {reason}"))
+  }
+
+  print(imported.text)
+  io.print_error(imported.summary())
+}
 
 fn pack(file: cli.File, options: PackOptions) {
   // What's saved at --out is a map that keeps its promises, for this file and these options.
@@ -214,6 +250,7 @@ fn print(text: Str) {
 
 fn run(command: Command) {
   match command {
+    :import_geojson(file, options) => import_geojson(file, options)
     :pack(file, options) => pack(file, options)
     :unpack(file, options) => unpack(file, options)
   }
@@ -229,6 +266,10 @@ fn main() -> u8 {
   run(options.command) catch failure {
     return match failure {
       :bad_input(message) => report_error(1, message)
+      :bad_features(messages) => {
+        for message in messages { _ = report_error(1, message) }
+        1
+      }
       :cannot_start(message) => report_error(2, message)
       :write_failed(message) => report_error(3, message)
     }

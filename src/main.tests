@@ -4,6 +4,7 @@ import server/scenarios {
   CommandResult, check_all_or_nothing, check_concurrent, main_host, read_file, read_file_bytes,
   run_command, write_file,
 }
+import ./features { collection, monument, polygon, shape }
 import ./geometry { Point }
 import ./model
 import ./villages
@@ -334,4 +335,182 @@ test "two commands at once act as if one ran after the other" (
   second: Concurrent,
 ) with scenarios {
   with_tool(() => check_concurrent(first.arguments, second.arguments))
+}
+
+const north_ring = "[[1000,1000],[1100,1020],[1100,1060],[1000,1060],[1000,1000]]"
+const west_ring = "[[1000,950],[1050,950],[1050,1010.003],[1000,1000],[1000,950]]"
+const east_ring = "[[1050,950],[1100,950],[1100,1020],[1050,1010.003],[1050,950]]"
+
+fn run_import(features: [Text], options: Str = "") -> CommandResult {
+  write_file("v", collection(features))
+  run_command("import v {options}")
+}
+
+fn import_refusal(reasons: [Str]) -> CommandResult {
+  CommandResult {
+    exit_code: 1,
+    stderr: reasons.map(reason => "parcel-rounder: v: {reason}\n").join(""),
+  }
+}
+
+test "import reads parts, holes, names and allowances" with scenarios {
+  parts = "[[[[-0.0005,0,12.5],[40.0004999,0,12.5],[40,30.0005,13],[0,3e1,13],[-0.0005,0,12.5]],"
+    + "[[10,10],[20,10],[10,20],[10,10]]],[[[50,0],[50,10],[60,0],[50,0]]]]"
+  features = [
+    shape(`"lot":17,"name":"ignored","allow":"0.50m2"`, "MultiPolygon", parts),
+    shape(`"lot":" Well ","allow":null`, "MultiPolygon", "[[[[10,20],[10,10],[20,10],[10,20]]]]"),
+  ]
+  with_tool(() => {
+    expect run_import(features, "--name lot --meters") == CommandResult {
+      stdout: """
+        corner 1 -0.001 0.000
+        corner 2 40.000 0.000
+        corner 3 40.000 30.001
+        corner 4 0.000 30.000
+        corner 5 10.000 10.000
+        corner 6 20.000 10.000
+        corner 7 10.000 20.000
+        corner 8 50.000 0.000
+        corner 9 50.000 10.000
+        corner 10 60.000 0.000
+        parcel 17 (1): 1 2 3 4
+        hole 5 6 7
+        allow 0.50m2
+        parcel 17 (2): 8 9 10
+        allow 0.50m2
+        parcel Well: 7 5 6
+
+        """,
+      stderr: "imported 3 parcels with 10 corners, and joining changed 0 areas\n",
+    }
+  })
+}
+
+test "import lists a corner and a monument on both neighbors' sides" with scenarios {
+  features = [
+    polygon("North", north_ring),
+    polygon("West", west_ring),
+    polygon("East", east_ring),
+    monument("[1025,1005]"),
+  ]
+  with_tool(() => {
+    expect run_import(features) == CommandResult {
+      stdout: """
+        corner 1 1025.000 1005.000 fixed
+        corner 2 1000.000 1000.000
+        corner 3 1100.000 1020.000
+        corner 4 1100.000 1060.000
+        corner 5 1000.000 1060.000
+        corner 6 1000.000 950.000
+        corner 7 1050.000 950.000
+        corner 8 1050.000 1010.003
+        corner 9 1100.000 950.000
+        # joining changed the area by -0.1125000 m2
+        parcel North: 2 1 8 3 4 5
+        # joining changed the area by -0.0375000 m2
+        parcel West: 6 7 8 1 2
+        parcel East: 7 9 3 8
+
+        """,
+      stderr: "imported 3 parcels with 9 corners, and joining changed 2 areas\n",
+    }
+  })
+}
+
+test "import joins positions as far apart as --snap, and no farther" with scenarios {
+  features = [
+    polygon("A", "[[1000,1000],[1020,1000],[1020,1020],[1000,1020],[1000,1000]]"),
+    polygon(
+      "B",
+      "[[1020.010,1000],[1040,1000],[1040,1000.002],[1040,1020],[1020.011,1020],[1020.010,1000]]",
+    ),
+    monument("[1000,999.996]"),
+  ]
+  with_tool(() => {
+    expect run_import(features).stdout == """
+      corner 1 1000.000 999.996 fixed
+      corner 2 1020.000 1000.000
+      corner 3 1020.000 1020.000
+      corner 4 1000.000 1020.000
+      corner 5 1040.000 1000.000
+      corner 6 1040.000 1020.000
+      corner 7 1020.011 1020.000
+      # joining changed the area by 0.0400000 m2
+      parcel A: 1 2 3 4
+      # joining changed the area by 0.1000000 m2
+      parcel B: 2 5 6 7
+
+      """
+    expect run_import(features, "--snap 0.011").stdout.ends_with("parcel B: 2 5 6 3\n")
+    expect run_import(features, "--snap 1").stdout.ends_with("parcel B: 2 5 6 3\n")
+    expect run_import(features, "--snap 0").stderr
+      == "imported 2 parcels with 10 corners, and joining changed 0 areas\n"
+  })
+}
+
+const in_degrees = "it seems to be in degrees, so project it to meters, or add --meters if it isn't"
+
+test "import refuses degrees" with scenarios {
+  farm = polygon("Farm", "[[36.81,-1.29],[36.95,-1.29],[36.95,-1.15],[36.81,-1.29]]")
+  with_tool(() => {
+    expect run_import([farm]) == import_refusal([in_degrees])
+    expect run_import([farm, monument("[-180,90]"), monument("[180,-90]")])
+      == import_refusal([in_degrees])
+    expect run_import([farm, "null"])
+      == import_refusal(["feature 2: it has no geometry", in_degrees])
+    expect run_import([farm], "--meters").exit_code == 0
+    for beyond in ["[-180.001,0]", "[180.001,0]", "[0,-90.001]", "[0,90.001]"] {
+      expect run_import([farm, monument(beyond)]).exit_code == 0
+    }
+  })
+}
+
+test "import lists every feature that can't be read" with scenarios {
+  features = [
+    shape(`"owner":"unknown"`, "Polygon", "[{north_ring}]"),
+    polygon("West", west_ring),
+    shape(`"name":"Footpath"`, "LineString", "[[1000,900],[1100,900]]"),
+    polygon(" West", east_ring),
+    polygon("Lot (2)", "[[1,2],[3]]"),
+    shape(`"name":"Lot"`, "MultiPolygon", "[[{east_ring}],[{west_ring}]]"),
+    shape(`"name":"a\nb"`, "MultiPolygon", "[[{east_ring}],[{west_ring}]]"),
+    polygon("Block: 1 2 3 #4", east_ring),
+    shape(`"name":"West"`, "Point", "[1,2]"),
+  ]
+  with_tool(() => {
+    expect run_import(features[..3]) == import_refusal([
+      "feature 1: it needs text or a number as its property name",
+      "feature 3 (Footpath): it's a LineString, and not a Polygon, MultiPolygon or Point",
+    ])
+
+    expect run_import(features[1..]) == import_refusal([
+      "feature 2 (Footpath): it's a LineString, and not a Polygon, MultiPolygon or Point",
+      "feature 3 (West): feature 1 already has the name West",
+      "feature 4 (Lot (2)): a position needs two numbers",
+      "feature 5 (Lot): feature 4 already has the name Lot (2)",
+      `feature 6 (a\x0ab): a name can't have control characters`,
+      "feature 7 (Block: 1 2 3 #4): in a survey, this name would be taken for a parcel with a "
+        + "comment after it",
+    ])
+  })
+}
+
+test "import accepts a name that only looks like a list of corners" with scenarios {
+  name = each("Block: 1 2 5 #4", "Block: 1 2 03 #4", "Block: 0 1 2 #4", "Block: 1 2 #4", "A: 1 2 3")
+  with_tool(() => {
+    write_file("s", run_import([polygon(name, north_ring)]).stdout)
+    expect run_command("pack s -o map").stdout.starts_with("{heading}{name},")
+  })
+}
+
+test "import's other failures have their own messages and exit codes" with scenarios {
+  with_tool(() => {
+    expect run_import([monument("[500,500]")]) == import_refusal(["it has no parcels"])
+    write_file("v", "[]")
+    expect run_command("import v") == import_refusal(["it isn't a GeoJSON FeatureCollection"])
+    expect run_command("import x") == refusal(2, `"x": no such file or folder`)
+    for options in ["--snap 1.001", "--snap -0.001", "--snap 0.0005", "--tolerance 1", "--name"] {
+      expect run_import([polygon("North", north_ring)], options).exit_code == 2
+    }
+  })
 }

@@ -111,7 +111,10 @@ fn Reader.read_parcel(edit self, text: Str) fails Mistake {
   }
 
   (label, some(corners)) = text.cut_last(':') else fail @mistake("expected parcel NAME: CORNERS")
-  if @has_comment_after_corners(label) { fail @mistake("a comment needs a line of its own") }
+  if has_comment_after_corners(label, word => @corner_by_name.has(word)) {
+    fail @mistake("a comment needs a line of its own")
+  }
+
   name = label.trim()
   if not is_name(name) {
     fail @mistake("a parcel needs a name, with no control characters")
@@ -126,13 +129,11 @@ fn Reader.read_parcel(edit self, text: Str) fails Mistake {
 
 // A name may have colons and #, so the last colon of a parcel's line might be in a comment. It's
 // taken to be if the text before some # is already a whole parcel.
-fn Reader.has_comment_after_corners(self, label: Str) -> Bool {
+pub fn has_comment_after_corners(label: Str, is_corner: fn(Str) -> Bool) -> Bool {
   for at, byte in label.bytes {
     if byte != '#' { continue }
     (_, some(listed)) = label[..at].cut_last(':') else continue
-    if listed.words().all(name => @corner_by_name.has(name)) and listed.words().count() >= 3 {
-      return true
-    }
+    if listed.words().all(word => is_corner(word)) and listed.words().count() >= 3 { return true }
   }
 
   false
@@ -273,18 +274,27 @@ fn renumber_ring(edit ring: Ring, new_index: [Size?]) {
 pub fn format(plan: Plan) -> Text {
   claim never panics
 
+  var text = format_corners(plan.corners)
+  for parcel in plan.parcels { text.add(format_parcel(parcel)) }
+  text
+}
+
+pub fn format_corners(corners: [Corner]) -> Text {
   var text = ""
-  for index, corner in plan.corners {
+  for index, corner in corners {
     text.add("corner {index + 1} {Meters.units(corner.at.x)} {Meters.units(corner.at.y)}")
     text.add(if corner.is_fixed { " fixed\n" } else { "\n" })
   }
 
-  for parcel in plan.parcels {
-    for index, ring in parcel.rings {
-      if index == 0 { text.add("parcel {parcel.name}:") } else { text.add("hole") }
-      for corner in ring { text.add(" {corner + 1}") }
-      text.add("\n")
-    }
+  text
+}
+
+pub fn format_parcel(parcel: Parcel) -> Text {
+  var text = ""
+  for index, ring in parcel.rings {
+    if index == 0 { text.add("parcel {parcel.name}:") } else { text.add("hole") }
+    for corner in ring { text.add(" {corner + 1}") }
+    text.add("\n")
   }
 
   text
