@@ -4,7 +4,7 @@ import ./geojson { Drawing, Feature, Flaw }
 import ./geometry { Meters, Point, turn }
 import ./layout
 import ./plan { Corner, Parcel, Plan, Ring, Side, is_name, ring_area }
-import ./survey
+import ./survey { Survey }
 
 // Returns a line for each flaw of each feature, in the file's order.
 pub fn of_features(drawing: Drawing, corner_count: Size) -> List<Text> {
@@ -48,3 +48,71 @@ pub fn looks_like_degrees(corners: [Corner]) -> Bool {
   not corners.is_empty()
     and corners.all(corner => corner.at.x.abs() <= 180_000 and corner.at.y.abs() <= 90_000)
 }
+
+// Says why a joined ring can't be in a survey, if it can't.
+pub fn of_ring(corners: [Corner], ring: Ring) -> Text? {
+  start = position(corners[ring[0]].at)
+  if ring.size < 3 {
+    return "a ring collapses to fewer than three corners near {start}"
+  }
+
+  var passed = Set<Size>()
+  for corner in ring {
+    if not passed.add(corner) {
+      return "a ring collapses or touches itself at {position(corners[corner].at)}"
+    }
+  }
+
+  if ring_area(corners, ring) != 0 { return none }
+
+  // The two halves of a bow tie may cancel out.
+  alone = Plan {
+    corners: ring.map(corner => corners[corner]),
+    parcels: [Parcel { name: "", rings: [List.filled_by(ring.size, i => i)] }],
+  }
+
+  if layout.find_fault(alone) is some(:crossing(first, second)) {
+    return "a ring crosses itself near {position(crossing(alone.corners, first, second))}"
+  }
+
+  "a ring collapses to no area near {start}"
+}
+
+// Words a fault that `pack` would find in this survey.
+pub fn describe(fault: layout.Fault, surveyed: Survey) -> Text {
+  plan = surveyed.plan
+  corners = plan.corners + surveyed.unlisted()
+  match fault {
+    :same_position(corner, _) => "two corners are both at {position(corners[corner].at)}"
+    :on_side(corner, side) => "{describe_corner(plan, corner)} at {position(corners[corner].at)} "
+      + "lies on a side of parcel {plan.parcels[side.parcel].name}, and can't be joined to it"
+    :crossing(first, second) => describe_pair(plan, first.parcel, "crosses", second.parcel)
+      + " near {position(crossing(corners, first, second))}"
+    :overlap(first, second, near) =>
+      "{describe_pair(plan, first, "overlaps", second)} near {position(corners[near].at)}"
+    :stray_hole(parcel, near) => "near {position(corners[near].at)}, "
+      + "a hole in parcel {plan.parcels[parcel].name} isn't surrounded by that parcel"
+  }
+}
+
+fn describe_corner(plan: Plan, corner: Size) -> Text {
+  owner = plan.parcels.first_where(parcel => parcel.rings.any(ring => ring.has(corner)))
+    else return "the monument"
+
+  "the corner of parcel {owner.name}"
+}
+
+fn describe_pair(plan: Plan, first: Size, verb: Str, second: Size) -> Text {
+  other = if second == first { "itself" } else { "parcel {plan.parcels[second].name}" }
+  "parcel {plan.parcels[first].name} {verb} {other}"
+}
+
+// Returns where two sides cross, to within a millimeter each way.
+fn crossing(corners: [Corner], first: Side, second: Side) -> Point {
+  (a, b) = (corners[first.from].at, corners[first.to].at)
+  (c, d) = (corners[second.from].at, corners[second.to].at)
+  (part, whole) = (turn(c, d, a), turn(c, d, a) - turn(c, d, b))
+  Point { x: a.x + Int(part * (b.x - a.x) / whole), y: a.y + Int(part * (b.y - a.y) / whole) }
+}
+
+fn position(at: Point) -> Text { "({Meters.units(at.x)}, {Meters.units(at.y)})" }

@@ -3,6 +3,7 @@ import ./faults
 import ./geojson { Drawing }
 import ./geometry { Area, square_meters }
 import ./joining { Snap }
+import ./packing
 import ./plan { Corner, Parcel, Plan, ring_area }
 import ./survey
 import ./tolerance { Tolerance }
@@ -22,12 +23,16 @@ pub fn to_survey(drawing: Drawing, rules: Rules) -> Imported fails Refusal {
   // This comes first, since whether a name can be used depends on how many corners there are.
   joined = joining.join(drawing.plan, rules.snap)
   check_features(drawing, joined.corners.size, rules)
-  changes = List.filled_by(joined.parcels.size, i => {
-    land_area(joined.corners, joined.parcels[i])
-      - land_area(drawing.plan.corners, drawing.plan.parcels[i])
-  })
+  changes = check_parcels(drawing, joined, rules)
+  text = write(joined, changes, drawing)
 
-  Imported { text: write(joined, changes, drawing), joined, changes }
+  // The text is read back as `pack` will read it, and put through the same checks.
+  surveyed = survey.parse(text) catch mistake { fail Refusal { reasons: [mistake.message] } }
+  if packing.find_fault(surveyed) is some(fault) {
+    fail Refusal { reasons: [faults.describe(fault, surveyed)] }
+  }
+
+  Imported { text, joined, changes }
 }
 
 fn check_features(drawing: Drawing, corner_count: Size, rules: Rules) {
@@ -38,6 +43,31 @@ fn check_features(drawing: Drawing, corner_count: Size, rules: Rules) {
   }
 
   if not reasons.is_empty() { fail Refusal { reasons } }
+}
+
+// Returns how much area each parcel gained.
+fn check_parcels(drawing: Drawing, joined: Plan, rules: Rules) -> List<Area> {
+  var changes = List<Area>(), reasons = List<Text>()
+  for i, parcel in joined.parcels {
+    before = land_area(drawing.plan.corners, drawing.plan.parcels[i])
+    after = land_area(joined.corners, parcel)
+    tolerance = drawing.origins[i].allowance?.tolerance else rules.tolerance
+    reason = parcel.rings.filter_map(ring => faults.of_ring(joined.corners, ring)).first()
+      else area_fault(before, after, tolerance)
+    if reason is some(text) { reasons.push("parcel {parcel.name}: {text}") }
+    changes.push(after - before)
+  }
+
+  if not reasons.is_empty() { fail Refusal { reasons } }
+  changes
+}
+
+fn area_fault(before: Area, after: Area, tolerance: Tolerance) -> Text? {
+  if before < 0 or after <= 0 { return "its holes leave it no area" }
+  allowed_error = tolerance.allowed_error(before)
+  if (after - before).abs() <= allowed_error { return none }
+  "joining would change its area by {square_meters(after - before)} m2, "
+    + "and only {square_meters(allowed_error)} m2 is allowed"
 }
 
 // Returns the area inside the outline, less that of the holes, whichever way they run.

@@ -503,6 +503,35 @@ test "import accepts a name that only looks like a list of corners" with scenari
   })
 }
 
+test "import refuses to change an area by more than its allow, or else --tolerance" with scenarios {
+  (allow, options, allowed) = each(
+    (`"0.149999m2"`, "", some("0.1499990")),
+    (`"0.149999m2"`, "--tolerance 1m2", some("0.1499990")),
+    ("null", "--tolerance 0.002999%", some("0.1499500")),
+    (`"0.15m2"`, "--tolerance 0%", none),
+    ("null", "--tolerance 0.003%", none),
+  )
+  north = shape(`"name":"North","allow":` + allow, "Polygon", "[{north_ring}]")
+  with_tool(() => {
+    run = run_import([north, polygon("West", west_ring), polygon("East", east_ring)], options)
+    if allowed is some(area) {
+      expect run == import_refusal([
+        "parcel North: joining would change its area by -0.1500000 m2, and only {area} m2 is allowed",
+      ])
+    } else {
+      expect run.exit_code == 0
+    }
+  })
+}
+
+test "by default, joining may change an area by 0.1%" with scenarios {
+  (width, exit_code) = each(("5", 0), ("4.999", 1))
+  square = polygon("A", "[[0,0],[{width},0],[{width},500],[0,500]]")
+  with_tool(() => {
+    expect run_import([square, monument("[-0.01,0]")]).exit_code == exit_code
+  })
+}
+
 test "import's other failures have their own messages and exit codes" with scenarios {
   with_tool(() => {
     expect run_import([monument("[500,500]")]) == import_refusal(["it has no parcels"])

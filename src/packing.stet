@@ -33,8 +33,7 @@ pub fn pack(survey: Survey, limits: Limits) -> PackedMap fails layout.Fault {
     }
   }
 
-  if layout.find_fault(survey.plan) is some(fault) { fail fault }
-  if find_touched_monument(survey) is some(fault) { fail fault }
+  if find_fault(survey) is some(fault) { fail fault }
   rounded = packed.encode(round(survey, limits))
   exact = packed.encode(survey.plan)
   is_rounded = rounded.size < exact.size
@@ -48,6 +47,11 @@ pub fn pack(survey: Survey, limits: Limits) -> PackedMap fails layout.Fault {
   }
 
   PackedMap { bytes, accounts }
+}
+
+// Returns why `pack` would refuse this survey, if it would.
+pub fn find_fault(survey: Survey) -> layout.Fault? {
+  layout.find_fault(survey.plan) else find_touched_monument(survey)
 }
 
 // The fault numbers the unused monuments after the plan's corners.
