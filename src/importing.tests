@@ -1,5 +1,11 @@
+import random
+import ./audit { Limits }
 import ./features { collection, polygon }
 import ./geojson
+import ./joining_model
+import ./model
+import ./plan { Ring }
+import ./villages
 
 fn reasons_for(features: [Text]) -> List<Text> {
   rules = Rules { snap: 10, tolerance: :percent(0.1), is_in_meters: true }
@@ -58,4 +64,118 @@ test "what pack would refuse is named by its parcels and a position" {
 test "a crossing is found between sides as long as the world" {
   bow = polygon("A", "[[-1e9,-1e9],[1e9,1e9],[1e9,-1e9],[-1e9,1e9]]")
   expect reasons_for([bow]) == ["parcel A: a ring crosses itself near (0.000, 0.000)"]
+}
+
+// Returns a parcel's area by the model, whichever way its rings run.
+fn model_area(plan: Plan, parcel: Parcel) -> i128 {
+  var total = i128(0)
+  for i, ring in parcel.rings {
+    alone = Plan { corners: plan.corners, parcels: [Parcel { name: "", rings: [ring] }] }
+    total += model.area(alone, 0).abs() * if i == 0 { 1 } else { -1 }
+  }
+
+  total
+}
+
+// Checks the rules that must always hold, from the printed text alone. The tolerance is a tenth.
+fn expect_no_harm(drawn: Plan, snap: Int, text: Str) {
+  printed = survey.parse(text)
+  _ = packing.pack(printed, Limits { tolerance: :percent(0.1), max_shift: 500 })
+  monuments = printed.plan.corners.filter(corner => corner.is_fixed) + printed.unlisted()
+  expect Set.of(monuments) == Set.of(drawn.corners.filter(corner => corner.is_fixed))
+  expect printed.plan.parcels.size == drawn.parcels.size
+
+  lines = text.lines()
+  for i, parcel in drawn.parcels {
+    for j, ring in parcel.rings {
+      corners = printed.plan.parcels[i].rings[j].map(corner => printed.plan.corners[corner].at)
+      expect ring.all(position => corners.any(at => at.is_within(snap, drawn.corners[position].at)))
+    }
+
+    before = model_area(drawn, parcel)
+    change = model.area(printed.plan, i) - before
+    expect 10 * change.abs() <= before
+
+    line =
+      lines.find_where(each => each.starts_with("parcel {parcel.name}:")) else panic("it's there")
+    expect lines[line - 1].strip_prefix("# joining changed the area by ")
+      == if change == 0 { none } else { some("{square_meters(change)} m2") }
+  }
+}
+
+fn model_accepts(drawn: Plan, snap: Int) -> Bool {
+  read = survey.parse(survey.format(joining_model.join(drawn, snap))) catch _ { return false }
+  model.is_sound(read.plan)
+    and read.unused_monuments.all(unused => not model.is_on_boundary(read.plan, unused.at))
+    and List.filled_by(drawn.parcels.size, i => i).all(i => {
+      before = model_area(drawn, drawn.parcels[i])
+      10 * (model.area(read.plan, i) - before).abs() <= before
+    })
+}
+
+fn import_plan(drawn: Plan, snap: Snap) -> Text? {
+  origin = geojson.Origin { feature: geojson.Feature { number: 1, name: none }, allowance: none }
+  drawing = Drawing { plan: drawn, origins: List.filled(drawn.parcels.size, origin) }
+  rules = Rules { snap, tolerance: :percent(10), is_in_meters: true }
+  to_survey(drawing, rules).text catch Refusal(_) { none }
+}
+
+test "a drawing is accepted just if the model accepts it, and then comes to no harm" (seed: u32) {
+  (spacing, jitter, snap) = [(3, 0, 0), (30, 3, 5), (5000, 12, 10), (9000, 900, 1000)][seed % 4]
+  scribbles = List.filled_by(6, i => joining_model.scribble(spacing, jitter, 6 * Int(seed) + i))
+
+  // Few scribbles are sound as a whole, so this keeps the parcels that can be added.
+  var kept = Plan { corners: scribbles[0].corners.filter(corner => corner.is_fixed), parcels: [] }
+  for scribble in scribbles {
+    for parcel in scribble.parcels {
+      var drawn = copy kept, rings = List<Ring>()
+      for ring in parcel.rings {
+        rings.push(List.filled_by(ring.size, i => drawn.corners.size + i))
+        drawn.corners.append(ring.map(position => scribble.corners[position]))
+      }
+
+      drawn.parcels.push(Parcel { name: "{drawn.parcels.size}", rings })
+      printed = import_plan(drawn, snap)
+      expect (printed is not none) == model_accepts(drawn, snap)
+      expect_no_harm(drawn, snap, printed else continue)
+      kept = drawn
+    }
+  }
+}
+
+// Returns rows of 20 m plots that are laid like bricks on a slope. Each is drawn by itself, a few
+// millimeters out, and there's a monument on a boundary between each two rows.
+fn staggered(size: Int, seed: Int) -> Plan {
+  var rng = random.new(seed), rings = List<List<(Int, Int)>>(), monuments = List<(Int, Int)>()
+  for row in 0..size {
+    for column in 0..size {
+      rings.push([(0, 0), (1, 0), (1, 1), (0, 1)].map(((east, north)) => {
+        x = 20_000 * (column + east) + 10_000 * (row % 2)
+        (x + rng.below(5), 20_000 * (row + north) + x / 7 + rng.below(5))
+      }))
+    }
+
+    if row > 0 { monuments.push((14_000, 20_000 * row + 2_002)) }
+  }
+
+  joining_model.drawing(rings, monuments)
+}
+
+test "staggered plots are joined with no gaps" (seed: u32) {
+  drawn = staggered(4, seed)
+  text = import_plan(drawn, 10) else panic("they can be joined")
+  expect_no_harm(drawn, 10, text)
+
+  // The sides that have no neighbor are those around the outside.
+  plan = survey.parse(text).plan
+  sides = Set.of(plan.sides().map(side => (side.from, side.to)))
+  expect sides.count(((from, to)) => not sides.has((to, from))) == 4 * 4 + 2 * 3
+  expect plan.corners.count(corner => corner.is_fixed) == 3
+}
+
+test "a map that's exported and imported with no snap is the same" (seed: u32) {
+  plan = villages.tangle([30, 20_000, 1_000_000_000_000][seed % 3], seed).plan
+  rules = Rules { snap: 0, tolerance: :percent(0), is_in_meters: true }
+  imported = to_survey(geojson.read(geojson.format(plan), "name"), rules)
+  expect survey.parse(imported.text).plan == plan
 }
