@@ -25,32 +25,36 @@ pub fn join(drawn: Plan, snap: Snap) -> Plan {
 }
 
 fn merge_corners(drawn: Plan, snap: Snap) -> Plan {
-  var made = Corners { snap }
+  var made = Corners { snap }, monuments = Set<Point>()
   for corner in drawn.corners {
-    if corner.is_fixed and made.nearest(corner.at, 0) is none { _ = made.add(corner) }
+    if corner.is_fixed and monuments.add(corner.at) { _ = made.add(corner) }
   }
 
-  var merged = List<Size>()
-  for corner in drawn.corners {
-    merged.push(made.nearest(corner.at, snap) else made.add(Corner { at: corner.at }))
-  }
-
-  parcels = drawn.parcels.map(parcel => {
-    Parcel { name: parcel.name, rings: parcel.rings.map(ring => merge_ring(ring, merged)) }
-  })
-
+  var parcels = List<Parcel>()
+  for parcel in drawn.parcels { parcels.push(made.merge_parcel(parcel, drawn.corners)) }
   Plan { corners: take made.corners, parcels }
-}
-
-fn merge_ring(drawn: Ring, merged: [Size]) -> Ring {
-  var ring = drawn.map(position => merged[position])
-  ring.dedup()
-  if ring.size > 1 and ring.last() == ring.first() { _ = ring.pop() }
-  ring
 }
 
 // The corners so far, filed by square cells that are wider than twice the snap.
 type Corners { snap: Snap, corners: List<Corner> = [], cells: Map<(Int, Int), List<Size>> = Map() }
+
+fn Corners.merge_parcel(edit self, drawn: Parcel, positions: [Corner]) -> Parcel {
+  var rings = List<Ring>()
+  for ring in drawn.rings { rings.push(@merge_ring(ring, positions)) }
+  Parcel { name: drawn.name, rings }
+}
+
+fn Corners.merge_ring(edit self, drawn: Ring, positions: [Corner]) -> Ring {
+  var ring = Ring()
+  for position in drawn {
+    at = positions[position].at
+    corner = @nearest(at) else @add(Corner { at })
+    if ring.last() != corner { ring.push(corner) }
+  }
+
+  if ring.size > 1 and ring.last() == ring.first() { _ = ring.pop() }
+  ring
+}
 
 fn Corners.cell(self, coordinate: Int) -> Int { coordinate.floor_div(2 * @snap + 1) }
 
@@ -60,14 +64,14 @@ fn Corners.add(edit self, corner: Corner) -> Size {
   @corners.size - 1
 }
 
-// A tie goes to the corner that was made first.
-fn Corners.nearest(self, at: Point, distance: Snap) -> Size? {
+// Returns the nearest corner within the snap. A tie goes to the one that was made first.
+fn Corners.nearest(self, at: Point) -> Size? {
   var best: (i128, Size)? = none
-  for column in @cell(at.x - distance)..=@cell(at.x + distance) {
-    for row in @cell(at.y - distance)..=@cell(at.y + distance) {
+  for column in @cell(at.x - @snap)..=@cell(at.x + @snap) {
+    for row in @cell(at.y - @snap)..=@cell(at.y + @snap) {
       for corner in @cells.get((column, row)) else continue {
         found = (squared_distance(at, @corners[corner].at), corner)
-        if found.0 <= distance * distance { best = min(best else found, found) }
+        if found.0 <= @snap * @snap { best = min(best else found, found) }
       }
     }
   }
