@@ -9,44 +9,131 @@ pub type Snap = Int where 0 <= it <= 1000
 
 // Rings keep their start and direction. The result needn't be sound, and a ring may have collapsed.
 pub fn join(drawn: Plan, snap: Snap) -> Plan {
+  claim keeps_positions(drawn, result, snap)
+
   var plan = merge_corners(drawn, snap)
   if plan.corners.is_empty() { return plan }
   tree = Tree.new(plan.corners, List.filled(plan.corners.size, Distance(snap)))
 
   // A corner only joins one side at a time, and a monument may be between two.
   for _ in 0..2 {
+    invariant keeps_positions(drawn, plan, snap)
+
     additions = find_additions(plan, tree, snap)
-    for edit parcel in plan.parcels {
-      for edit ring in parcel.rings { ring = with_additions(ring, additions) }
-    }
+    plan.parcels = plan.parcels.map(parcel => with_additions(parcel, additions))
   }
 
   plan
 }
 
+// The monuments are exactly those that were drawn. Each parcel has
+// its name and its rings, and each ring has a corner within the snap of each of its positions.
+pub spec fn keeps_positions(drawn: Plan, joined: Plan, snap: Int) -> Bool {
+  (every corner: Corner {
+    if corner.is_fixed { joined.corners.has(corner) == drawn.corners.has(corner) }
+  })
+    and joined.parcels.size == drawn.parcels.size
+    and every i, parcel in joined.parcels {
+      follows_parcel(drawn.corners, drawn.parcels[i], joined.corners, parcel, snap)
+    }
+}
+
+spec fn follows_parcel(
+  positions: [Corner],
+  drawn: Parcel,
+  corners: [Corner],
+  joined: Parcel,
+  snap: Int,
+) -> Bool {
+  joined.name == drawn.name
+    and joined.rings.size == drawn.rings.size
+    and every i, ring in joined.rings {
+      follows_ring(positions, drawn.rings[i], corners, ring, snap)
+    }
+}
+
+spec fn follows_ring(
+  positions: [Corner],
+  drawn: [Size],
+  corners: [Corner],
+  joined: [Size],
+  snap: Int,
+) -> Bool {
+  every position in drawn {
+    position < positions.size and any corner in joined {
+      corner < corners.size and is_near(positions[position].at, corners[corner].at, snap)
+    }
+  }
+}
+
+spec fn is_near(a: Point, b: Point, snap: Int) -> Bool {
+  (a.x - b.x) * (a.x - b.x) + (a.y - b.y) * (a.y - b.y) <= snap * snap
+}
+
 fn merge_corners(drawn: Plan, snap: Snap) -> Plan {
+  claim keeps_positions(drawn, result, snap)
+
   var made = Corners { snap }, monuments = Set<Point>()
-  for corner in drawn.corners {
+  for done, corner in drawn.corners {
+    invariant every each: Corner {
+      made.corners.has(each) == (each.is_fixed and drawn.corners[..done].has(each))
+    }
+
+    invariant every at in monuments { made.corners.has(Corner { at, is_fixed: true }) }
+
     if corner.is_fixed and monuments.add(corner.at) { _ = made.add(corner) }
   }
 
   var parcels = List<Parcel>()
-  for parcel in drawn.parcels { parcels.push(made.merge_parcel(parcel, drawn.corners)) }
+  for done, parcel in drawn.parcels {
+    invariant made.snap == snap
+    invariant keeps_positions(
+      Plan { corners: drawn.corners, parcels: drawn.parcels[..done] },
+      Plan { corners: made.corners, parcels },
+      snap,
+    )
+
+    parcels.push(made.merge_parcel(parcel, drawn.corners))
+  }
+
   Plan { corners: take made.corners, parcels }
 }
 
 // The corners so far, filed by square cells that are wider than twice the snap.
 type Corners { snap: Snap, corners: List<Corner> = [], cells: Map<(Int, Int), List<Size>> = Map() }
 
+// Only ordinary corners have been added since, and none has moved.
+spec fn Corners.has_grown_from(self, before: Corners) -> Bool {
+  @snap == before.snap
+    and @corners.size >= before.corners.size
+    and (every i, corner in before.corners { @corners[i] == corner })
+    and every i in before.corners.size..@corners.size { not @corners[i].is_fixed }
+}
+
 fn Corners.merge_parcel(edit self, drawn: Parcel, positions: [Corner]) -> Parcel {
+  claim @has_grown_from(old self) and follows_parcel(positions, drawn, @corners, result, @snap)
+
   var rings = List<Ring>()
-  for ring in drawn.rings { rings.push(@merge_ring(ring, positions)) }
+  for done, ring in drawn.rings {
+    invariant @has_grown_from(old self) and rings.size == done
+    invariant every i, merged in rings {
+      follows_ring(positions, drawn.rings[i], @corners, merged, @snap)
+    }
+
+    rings.push(@merge_ring(ring, positions))
+  }
+
   Parcel { name: drawn.name, rings }
 }
 
 fn Corners.merge_ring(edit self, drawn: Ring, positions: [Corner]) -> Ring {
+  claim @has_grown_from(old self) and follows_ring(positions, drawn, @corners, result, @snap)
+
   var ring = Ring()
-  for position in drawn {
+  for done, position in drawn {
+    invariant @has_grown_from(old self)
+    invariant follows_ring(positions, drawn[..done], @corners, ring, @snap)
+
     at = positions[position].at
     corner = @nearest(at) else @add(Corner { at })
     if ring.last() != corner { ring.push(corner) }
@@ -66,6 +153,10 @@ fn Corners.add(edit self, corner: Corner) -> Size {
 
 // Returns the nearest corner within the snap. A tie goes to the one that was made first.
 fn Corners.nearest(self, at: Point) -> Size? {
+  claim if result is some(corner) {
+    corner < @corners.size and is_near(at, @corners[corner].at, @snap)
+  }
+
   var best: (i128, Size)? = none
   for column in @cell(at.x - @snap)..=@cell(at.x + @snap) {
     for row in @cell(at.y - @snap)..=@cell(at.y + @snap) {
@@ -99,7 +190,21 @@ fn find_additions(plan: Plan, tree: Tree, snap: Snap) -> Map<Ends, List<Size>> {
   additions
 }
 
-fn with_additions(ring: Ring, additions: Map<Ends, List<Size>>) -> Ring {
+fn with_additions(parcel: Parcel, additions: Map<Ends, List<Size>>) -> Parcel {
+  claim result.name == parcel.name and result.rings.size == parcel.rings.size
+  claim every i, ring in parcel.rings {
+    every corner in ring { result.rings[i].has(corner) }
+  }
+
+  Parcel {
+    name: parcel.name,
+    rings: parcel.rings.map(ring => ring_with_additions(ring, additions)),
+  }
+}
+
+fn ring_with_additions(ring: Ring, additions: Map<Ends, List<Size>>) -> Ring {
+  claim every corner in ring { result.has(corner) }
+
   var longer = Ring()
   for i, corner in ring {
     longer.push(corner)
