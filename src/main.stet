@@ -19,6 +19,13 @@ claim before pack(file, options) {
   any cli.read<Options>(_, _, _, _, _) returned given { given.command == :pack(file, options) }
 }
 
+// `import` gets them too.
+claim before import_geojson(file, options) {
+  any cli.read<Options>(_, _, _, _, _) returned given {
+    given.command == :import_geojson(file, options)
+  }
+}
+
 claim never uses io.save except [pack]
 claim never uses files except [files.read, io.save]
 
@@ -71,6 +78,26 @@ spec fn PackOptions.asked_limits(self) -> Limits {
 type Failure = bad_input(Text) | bad_features(List<Text>) | cannot_start(Text) | write_failed(Text)
 
 fn import_geojson(file: cli.File, options: ImportOptions) {
+  // All that's printed is the survey for this file and these options, once it has passed its
+  // checks.
+  claim before print(text) {
+    any importing.to_survey(drawing, asked) returned checked {
+      text == checked.text
+        and asked.snap == options.snap.units
+        and asked.tolerance == options.tolerance
+        and any geojson.read(source, property) returned found {
+          found == drawing and property == options.name and any io.read(from, _) returned contents {
+            from == file.path() and contents == source
+          }
+        }
+    }
+  }
+
+  claim if print never called { io.printed() == "" }
+  claim if succeeds {
+    any importing.to_survey(_, _) returned checked { io.printed() == checked.text }
+  }
+
   bytes = read(file)
   drawing = geojson.read(bytes, options.name) catch problem {
     fail Failure.bad_input("{file.text()}: {problem.reason}")

@@ -16,6 +16,7 @@ pub data PackedMap { bytes: List<u8>, accounts: List<Account> }
 pub fn pack(survey: Survey, limits: Limits) -> PackedMap fails layout.Fault {
   claim fails
     == (layout.find_fault(survey.plan) is not none or find_touched_monument(survey) is not none)
+  claim fails == (find_fault(survey) is not none)
   claim if succeeds {
     every monument in survey.unused_monuments { not is_on_boundary(survey.plan, monument.at) }
   }

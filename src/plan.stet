@@ -104,7 +104,7 @@ pub spec fn true_area(corners: [Corner], parcel: Parcel) -> Int {
 }
 
 // The sum of the formula's terms for a ring's first `count` edges.
-spec fn shoelace(corners: [Corner], ring: [Size], count: Int) -> Int {
+pub spec fn shoelace(corners: [Corner], ring: [Size], count: Int) -> Int {
   if not 0 < count <= ring.size { return 0 }
   from = corners.get(ring[count - 1]) else return 0
   to = corners.get(ring[count % ring.size]) else return 0
