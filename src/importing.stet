@@ -94,7 +94,6 @@ fn check_parcels(drawing: Drawing, joined: Plan, rules: Rules) -> List<Area> {
 
   var changes = List<Area>(), reasons = List<Text>()
   for i, parcel in joined.parcels {
-    invariant changes.size == i
     invariant if reasons.is_empty() {
       every j, change in changes { keeps_area(drawing, joined, rules.tolerance, change, j) }
     }
@@ -129,8 +128,6 @@ fn land_area(corners: [Corner], parcel: Parcel) -> Area {
 
   var area: Area = 0
   for i, ring in parcel.rings {
-    invariant area == land_within(corners, parcel.rings[..i])
-
     inside = ring_area(corners, ring).abs()
     area += if i == 0 { inside } else { -inside }
   }

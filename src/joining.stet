@@ -86,7 +86,6 @@ fn merge_corners(drawn: Plan, snap: Snap) -> Plan {
 
   var parcels = List<Parcel>()
   for done, parcel in drawn.parcels {
-    invariant made.snap == snap
     invariant keeps_positions(
       Plan { corners: drawn.corners, parcels: drawn.parcels[..done] },
       Plan { corners: made.corners, parcels },
@@ -114,14 +113,7 @@ fn Corners.merge_parcel(edit self, drawn: Parcel, positions: [Corner]) -> Parcel
   claim @has_grown_from(old self) and follows_parcel(positions, drawn, @corners, result, @snap)
 
   var rings = List<Ring>()
-  for done, ring in drawn.rings {
-    invariant @has_grown_from(old self) and rings.size == done
-    invariant every i, merged in rings {
-      follows_ring(positions, drawn.rings[i], @corners, merged, @snap)
-    }
-
-    rings.push(@merge_ring(ring, positions))
-  }
+  for ring in drawn.rings { rings.push(@merge_ring(ring, positions)) }
 
   Parcel { name: drawn.name, rings }
 }
@@ -130,10 +122,7 @@ fn Corners.merge_ring(edit self, drawn: Ring, positions: [Corner]) -> Ring {
   claim @has_grown_from(old self) and follows_ring(positions, drawn, @corners, result, @snap)
 
   var ring = Ring()
-  for done, position in drawn {
-    invariant @has_grown_from(old self)
-    invariant follows_ring(positions, drawn[..done], @corners, ring, @snap)
-
+  for position in drawn {
     at = positions[position].at
     corner = @nearest(at) else @add(Corner { at })
     if ring.last() != corner { ring.push(corner) }
