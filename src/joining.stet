@@ -26,8 +26,8 @@ pub fn join(drawn: Plan, snap: Snap) -> Plan {
   plan
 }
 
-// The monuments are exactly those that were drawn. Each parcel has
-// its name and its rings, and each ring has a corner within the snap of each of its positions.
+// The monuments are exactly those that were drawn. Each parcel has its name and its rings, and each
+// ring has a corner within the snap of each of its positions.
 pub spec fn keeps_positions(drawn: Plan, joined: Plan, snap: Int) -> Bool {
   (every corner: Corner {
     if corner.is_fixed { joined.corners.has(corner) == drawn.corners.has(corner) }
