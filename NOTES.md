@@ -1,8 +1,8 @@
 # Notes
 
 ## Open questions about the spec
-- **Does a corner join a side that two rings share, if just one of them lists it?** It doesn't, since that ring would then pass it twice.
-- **Which comes first, of two corners that are equally far along a side?** The one that was made first, going the way of the first ring with that side. Its neighbor lists them the other way around.
+- **Does `--thin` leave out a monument on a straight side?** It doesn't. The ticket says each corner, but the side could then be rounded away from the monument, against rule 10. It stays even with `--max-shift 0`, so the phone always shows it.
+- **Does `--thin` leave out a corner that's straight in one ring, where another ring turns?** It doesn't, and every ring still lists it. Without it, one parcel would change its shape, or the two would part or overlap, against rules 2, 3 and 15.
 
 ## Rules that must always hold
 1. My parcel's area on the phone differs from its surveyed area by no more than its allowed error, measured with exact integers.
@@ -15,10 +15,12 @@
 8. A map that's already on a phone stays readable, and a viewer that's already there can read new maps.
 9. `pack` never replaces a file that isn't a map.
 10. Every monument is on the same parcel's land, or the same boundary, on the map as in the survey.
-11. A map that has moved any corner is smaller than the exact one.
+11. A map that has moved any corner is smaller than the exact one. With `--thin`, that's the thinned exact one.
 12. `pack` accepts every survey that `import` prints.
 13. Joining never moves a monument, nor any other position farther than the snap.
 14. Joining never changes a parcel's area by more than its allowed error, or without saying so.
+15. Thinning alone never changes a parcel's shape or area.
+16. Without `--thin`, every map and statement is byte for byte as it was before that option.
 
 ## Other rules
 - In a survey, a coordinate that isn't a whole number of millimeters is refused, and never rounded. One beyond a million kilometers is refused by `import` too, which keeps the arithmetic exact. Trailing zeros and exponents are accepted, as in 1.2300 and 4.1e6.
@@ -30,12 +32,17 @@
 - A side that passes near a monument is held back at both ends, however long it is. Each end moves less than half of the gap, so not at all if that's 2 mm or less.
 - The map keeps parcels' names and which corners are monuments, but not corners' names or allowances. Outlines are stored counterclockwise, and holes clockwise.
 - Parcels' names are unique, and may have spaces, colons and #. But one with a colon, three or more corners and then a # is taken for a parcel with a comment after it, and refused. In the statement, a name that a spreadsheet would run as a formula gets a ' before it.
+- `--thin` judges the surveyed positions, exactly, and only once the survey has passed its checks. So a faulty survey gets the same message as without it.
+- A ring that loses its first corner to `--thin` starts at the next one that stays, in the order that `unpack` prints.
+- The summary counts the corners that are in the map. Those that were thinned out are counted last, once each, and not as unused.
 - The same survey and options always give the same map.
 - The map is saved before the statement is printed.
 - `--out` is checked before the survey's lines are, and again just before the map is saved. `/dev/stdout` and `/dev/fd/3` are links, so they're refused when they lead to an ordinary file that isn't a map.
 - `--snap` is in whole millimeters, as `--max-shift` is.
 - `import` judges whether a file is in degrees by its rounded coordinates, monuments included. If some features can't be read, it lists them, and judges by the positions that it could read.
 - A GeoJSON ring needn't be closed. Its closing position is dropped before joining, so it can't become a different corner from the first.
+- A corner doesn't join a side that two rings share if either of them lists it.
+- Corners that are equally far along a side go in the order made, the way that the first ring with that side runs.
 - A Polygon with no rings, a MultiPolygon with no parts and a file with no parcels are faults. So is a member that's given twice, if it's one that `import` reads.
 - A monument needs no name. Its `allow` is ignored, and its name is only used in messages.
 - Names and `allow` are trimmed of all Unicode's spaces. `allow` has to be text with its unit, so a bare number is a fault.
