@@ -96,3 +96,30 @@ fn is_past_middle(p: Point, a: Point, b: Point) -> Bool {
 }
 
 pub fn is_sound(plan: Plan) -> Bool { meets_only_at_corners(plan) and has_no_overlap(plan) }
+
+// Whether a corner isn't a monument, and every edge into it carries straight on out of it.
+fn is_peg(plan: Plan, corner: Size) -> Bool {
+  not plan.corners[corner].is_fixed and plan.parcels.all(parcel => parcel.rings.all(ring => {
+    i = ring.find(corner) else return true
+    (before, after) = (ring[(i + ring.size - 1) % ring.size], ring[(i + 1) % ring.size])
+    is_between(plan.corners[corner].at, plan.corners[before].at, plan.corners[after].at)
+  }))
+}
+
+// Strikes the pegs from each ring. They're still among the plan's corners, but unused.
+pub fn strike_pegs(plan: Plan) -> Plan {
+  parcels = plan.parcels.map(parcel => Parcel {
+    name: parcel.name,
+    rings: parcel.rings.map(ring => ring.filter(corner => not is_peg(plan, corner))),
+  })
+
+  Plan { corners: plan.corners, parcels }
+}
+
+// For each pair of parcels, whether they share a corner, and whether they share an edge.
+pub fn neighbors(plan: Plan) -> List<(Bool, Bool)> {
+  boundaries = plan.parcels.map(parcel => edges(plan, parcel))
+  boundaries.flat_map(one => boundaries.map(other => {
+    (one.any(((a, _)) => other.any(((c, _)) => a == c)), one.any(((a, b)) => other.has((b, a))))
+  }))
+}

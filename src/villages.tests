@@ -2,6 +2,7 @@
 import random
 import ./geometry { Meters, Point }
 import ./model
+import ./plan { Corner }
 import ./survey { Survey }
 
 // Returns size by size fields about `spacing` millimeters wide, far from the origin, with a
@@ -60,4 +61,41 @@ pub fn tangle(span: Int, seed: Int) -> Survey {
   })
 
   found
+}
+
+// Returns a tangle that's five times as large, with up to four pegs along each side. Some pegs are
+// monuments, and a ring may start at any of its corners. If the span is small, many of the tangle's
+// own corners are in line too, in one ring and not in the next.
+pub fn pegged(span: Int, seed: Int) -> Survey {
+  tangled = tangle(span, seed)
+  var rng = random.new(seed), plan = copy tangled.plan, pegs = Map<Point, Size?>()
+  for edit corner in plan.corners { corner.at = Point { x: 5 * corner.at.x, y: 5 * corner.at.y } }
+  for edit parcel in plan.parcels {
+    for edit ring in parcel.rings {
+      var longer = List<Size>()
+      for i, corner in ring {
+        longer.push(corner)
+        (a, b) = (plan.corners[corner].at, plan.corners[ring[(i + 1) % ring.size]].at)
+        for step in 1..5 {
+          at = Point { x: a.x + (b.x - a.x) / 5 * step, y: a.y + (b.y - a.y) / 5 * step }
+          if not pegs.has(at) {
+            pegs[at] = if rng.below(2) == 0 { plan.corners.size } else { none }
+            plan.corners.push(Corner { at, is_fixed: pegs[at] is not none and rng.below(10) == 0 })
+          }
+
+          if pegs[at] is some(peg) { longer.push(peg) }
+        }
+      }
+
+      start = rng.below(longer.size)
+      ring = longer[start..] + longer[..start]
+    }
+  }
+
+  read = survey.parse(survey.format(plan)) catch _ { panic("these rings are well formed") }
+  unused_monuments = tangled.unused_monuments.map(monument => {
+    survey.Monument { ..monument, at: Point { x: 5 * monument.at.x, y: 5 * monument.at.y } }
+  })
+
+  Survey { ..read, tolerances: tangled.tolerances, unused_monuments }
 }
