@@ -11,6 +11,7 @@ import ./packing
 import ./plan { Corner }
 import ./soundness { is_on_boundary, is_on_same_land }
 import ./survey
+import ./thinning { thin }
 import ./tolerance { Tolerance }
 import ./wording { sheet_of }
 
@@ -49,6 +50,7 @@ data PackOptions {
   out: cli.File,                         // where to write the packed map
   tolerance: Tolerance = :percent(0.1),  // each parcel's allowed error, as in 0.1% or 2.5m2
   max_shift: Shift = 0.5,                // how many meters a corner may move
+  thin: Bool,                            // leave out the pegs along straight sides
 }
 
 data UnpackOptions {
@@ -72,6 +74,11 @@ PackOptions is cli.Cli {
 // What the options ask for. Only claims use this, so a slip in `pack` can't change it too.
 spec fn PackOptions.asked_limits(self) -> Limits {
   Limits { tolerance: @tolerance, max_shift: @max_shift.units }
+}
+
+// What the map is drawn from.
+spec fn PackOptions.asked_survey(self, surveyed: survey.Survey) -> survey.Survey {
+  if @thin { thin(surveyed) } else { surveyed }
 }
 
 // The ways that a run can fail. Each one holds what to tell the user.
@@ -123,7 +130,11 @@ fn pack(file: cli.File, options: PackOptions) {
     path == options.out.path() and any io.read(from, _) returned contents {
       from == file.path() and any survey.parse(text) returned surveyed {
         text.bytes == contents
-          and keeps_promises(surveyed, options.asked_limits(), packed.decode(saved))
+          and keeps_promises(
+            options.asked_survey(surveyed),
+            options.asked_limits(),
+            packed.decode(saved),
+          )
       }
     }
   }
@@ -157,7 +168,8 @@ fn pack(file: cli.File, options: PackOptions) {
   // A map that has moved any corner is smaller than the exact one.
   claim before io.save(_, saved, _) {
     any survey.parse(_) returned surveyed {
-      packed.decode(saved) == surveyed.plan or saved.size < packed.encode(surveyed.plan).size
+      exact = options.asked_survey(surveyed).plan
+      packed.decode(saved) == exact or saved.size < packed.encode(exact).size
     }
   }
 
@@ -206,7 +218,11 @@ fn pack(file: cli.File, options: PackOptions) {
   }
 
   limits = Limits { tolerance: options.tolerance, max_shift: options.max_shift.units }
-  map = packing.pack(surveyed, limits) catch fault {
+  map = (if options.thin {
+    packing.pack_thinned(surveyed, limits)
+  } else {
+    packing.pack(surveyed, limits)
+  }) catch fault {
     fail Failure.bad_input("{file.text()}: {packing.describe(fault, surveyed)}")
   }
 
@@ -216,7 +232,7 @@ fn pack(file: cli.File, options: PackOptions) {
   // The map is saved first, so that there's never a statement for a map that doesn't exist.
   io.save(options.out.path(), map.bytes) catch e { fail Failure.write_failed("{e}") }
   print(packing.statement(surveyed.plan.parcels, map.accounts))
-  io.print_error(summary(surveyed, map.bytes.size))
+  io.print_error(summary(surveyed, map))
 }
 
 // Fails if saving at `out` would destroy a file that isn't a map.
@@ -243,14 +259,19 @@ fn cannot_replace(problem: Str) -> Failure {
   :cannot_start("{problem}, and --out only replaces a map")
 }
 
-fn summary(surveyed: survey.Survey, size: Size) -> Text {
+fn summary(surveyed: survey.Survey, map: packing.PackedMap) -> Text {
   parcels = surveyed.plan.parcels.size.with_noun("parcel", "parcels")
-  corners = surveyed.plan.corners.size.with_noun("corner", "corners")
-  var text = "packed {parcels} with {corners} into {size.with_noun("byte", "bytes")}"
+  corners = map.corner_count.with_noun("corner", "corners")
+  var text = "packed {parcels} with {corners} into {map.bytes.size.with_noun("byte", "bytes")}"
   if surveyed.unused_corners > 0 {
     text.add(
       ", and left out {surveyed.unused_corners.with_noun("unused corner", "unused corners")}"
     )
+  }
+
+  pegs = surveyed.plan.corners.size - map.corner_count
+  if pegs > 0 {
+    text.add(", and thinned out {pegs.with_noun("corner", "corners")}")
   }
 
   text

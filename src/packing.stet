@@ -8,8 +8,9 @@ import ./plan { Corner, Parcel, Plan, parcel_area }
 import ./rounding
 import ./soundness { has_all_its_corners, is_on_boundary }
 import ./survey { Survey }
+import ./thinning { thin }
 
-pub data PackedMap { bytes: List<u8>, accounts: List<Account> }
+pub data PackedMap { bytes: List<u8>, accounts: List<Account>, corner_count: Size }
 
 // Fails if the survey's own layout isn't sound, or a boundary touches a monument without listing
 // it.
@@ -47,7 +48,18 @@ pub fn pack(survey: Survey, limits: Limits) -> PackedMap fails layout.Fault {
     panic("the packed map breaks a promise: {breach}")
   }
 
-  PackedMap { bytes, accounts }
+  PackedMap { bytes, accounts, corner_count: decoded.corners.size }
+}
+
+// Packs the survey without its pegs. It fails just as `pack` does with them.
+pub fn pack_thinned(survey: Survey, limits: Limits) -> PackedMap fails layout.Fault {
+  claim fails == (find_fault(survey) is not none)
+  claim if succeeds {
+    keeps_promises(thin(survey), limits, packed.decode(result.bytes))
+  }
+
+  if find_fault(survey) is some(fault) { fail fault }
+  pack(thin(survey), limits) catch fault { panic("thinning spoiled the layout: {fault}") }
 }
 
 // Returns why `pack` would refuse this survey, if it would.
