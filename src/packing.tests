@@ -138,6 +138,30 @@ test "a monument only holds back the ends of the side that it's near" {
   }
 }
 
+test "a thinned map keeps the promises made to the whole survey" (seed: u32, choice: u8) {
+  plan = villages.pegged([6, 12, 5000, 300_000, max_coordinate / 3][seed % 5], seed).plan
+  spares = spare_corners(plan, "fixed", seed)
+  surveyed = parse(spares + survey.format(plan))
+  without_pegs = parse(spares + survey.format(model.strike_pegs(plan)))
+  tolerance = tolerances[Int(choice) % tolerances.size]
+  for max_shift in [0, 500, 20_000] {
+    limits = Limits { tolerance, max_shift }
+    map = pack_thinned(surveyed, limits)
+    expect map == pack(without_pegs, limits)
+    expect map.accounts == check_map(without_pegs, limits, map.bytes)
+    expect map.accounts.map(row => (row.surveyed, row.allowed_error))
+      == pack(surveyed, limits).accounts.map(row => (row.surveyed, row.allowed_error))
+
+    decoded = viewer.read(map.bytes)
+    expect model.neighbors(decoded) == model.neighbors(plan)
+    expect decoded.corners.filter(corner => corner.is_fixed)
+      == plan.corners.filter(corner => corner.is_fixed)
+    for monument in surveyed.unused_monuments {
+      expect model.parcels_at(decoded, monument.at) == model.parcels_at(plan, monument.at)
+    }
+  }
+}
+
 // Returns size by size plots that are laid out in whole meters.
 fn block(size: Int, width: Int, depth: Int) -> Survey {
   var text = ""
