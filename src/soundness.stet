@@ -3,7 +3,7 @@
 part proofs/examples, proofs/neighbors
 
 import ./geometry { Places, Point, are_opposite, max_coordinate, triangle_area }
-import ./plan { Corner, Parcel, Plan, Side, all_sides }
+import ./plan { Corner, Parcel, Plan, Side, all_sides, true_area }
 
 pub spec fn position(plan: Plan, corner: Int) -> Point {
   plan.corners.get(corner)?.at else Point { x: 0, y: 0 }
@@ -130,6 +130,30 @@ pub spec fn is_on_same_land(before: Plan, after: Plan, point: Point) -> Bool {
   }
 }
 
+pub spec fn have_same_areas(before: Plan, after: Plan) -> Bool {
+  after.parcels.size == before.parcels.size and every i in 0..before.parcels.size {
+    true_area(after.corners, after.parcels[i]) == true_area(before.corners, before.parcels[i])
+  }
+}
+
+// Each parcel has the same land and the same boundary, even between whole millimeters.
+pub spec fn have_same_shapes(before: Plan, after: Plan) -> Bool {
+  every parcel: Size {
+    every spot: Spot {
+      if spot.parts > 0 {
+        winding_number(after, parcel, spot) == winding_number(before, parcel, spot)
+          and is_boundary_of(after, parcel, spot) == is_boundary_of(before, parcel, spot)
+      }
+    }
+  }
+}
+
+pub spec fn is_boundary_of(plan: Plan, parcel: Size, spot: Spot) -> Bool {
+  any side in all_sides(plan) {
+    side.parcel == parcel and spot.contact(position(plan, side.from), position(plan, side.to)) > 0
+  }
+}
+
 // Any point, even between whole millimeters. It's at (x / parts, y / parts).
 pub spec data Spot { x: Int, y: Int, parts: Int }
 
@@ -153,6 +177,13 @@ pub spec fn runs_east_under(from: Point, to: Point, spot: Spot) -> Bool {
 // This is positive if the spot is to the left of the line from a to b.
 pub spec fn Spot.left_of(self, a: Point, b: Point) -> Int {
   (b.x - a.x) * (@y - a.y * @parts) - (b.y - a.y) * (@x - a.x * @parts)
+}
+
+// How many ways the segment ab leads from the spot. That's one at its ends, and two between them.
+pub spec fn Spot.contact(self, a: Point, b: Point) -> Int {
+  if @left_of(a, b) != 0 { return 0 }
+  (low, high) = (min(east(a) * @parts, east(b) * @parts), max(east(a) * @parts, east(b) * @parts))
+  Int(low <= @east() < high) + Int(low < @east() <= high)
 }
 
 // How far east a point is, along an axis that leans very slightly. A winding number is the same

@@ -1,14 +1,28 @@
 // Leaves out the pegs along straight sides, which add nothing to any parcel's shape.
-part proofs/pegs
+part proofs/pegs, proofs/shapes
 
-import ./geometry { Point, turn }
-import ./plan { Corner, Parcel, Plan, Ring, next_in, previous_in }
-import ./soundness { is_between, position }
+import ./geometry { Point, triangle_area, turn }
+import ./plan {
+  Corner, Parcel, Plan, Ring, Side, all_sides, next_in, previous_in, ring_sides, shoelace,
+  sides_before, true_area,
+}
+import ./soundness {
+  Spot, east, have_same_areas, have_same_shapes, is_between, is_boundary_of, position,
+  runs_east_under, spot_at, winding_number,
+}
 import ./survey { Survey }
 
 // Returns the survey as if its pegs had never been in it. This can hide a fault, so check it first.
 pub fn thin(surveyed: Survey) -> Survey {
   claim lacks_just_the_pegs(surveyed.plan, result.plan)
+  claim have_same_areas(surveyed.plan, result.plan) by {
+    areas_are_kept(surveyed.plan, result.plan)
+  }
+
+  claim have_same_shapes(surveyed.plan, result.plan) by {
+    shapes_are_kept(surveyed.plan, result.plan)
+  }
+
   claim result.tolerances == surveyed.tolerances
   claim result.unused_monuments == surveyed.unused_monuments
   claim every corner in surveyed.plan.corners {
@@ -137,7 +151,14 @@ spec fn never_turns_at(plan: Plan, ring: [Size], corner: Int) -> Bool {
 }
 
 spec fn is_straight_at(plan: Plan, ring: [Size], i: Int) -> Bool {
-  before = if i == 0 { ring.size - 1 } else { i - 1 }
-  after = if i == ring.size - 1 { 0 } else { i + 1 }
-  is_between(position(plan, ring[i]), position(plan, ring[before]), position(plan, ring[after]))
+  (before, after) = (ring[index_before(ring, i)], ring[index_after(ring, i)])
+  is_between(position(plan, ring[i]), position(plan, before), position(plan, after))
+}
+
+spec fn index_before(ring: [Size], i: Int) -> Int {
+  if i == 0 { ring.size - 1 } else { i - 1 }
+}
+
+spec fn index_after(ring: [Size], i: Int) -> Int {
+  if i == ring.size - 1 { 0 } else { i + 1 }
 }
