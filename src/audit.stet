@@ -89,6 +89,20 @@ pub spec fn keeps_promises(survey: Survey, limits: Limits, decoded: Plan) -> Boo
     and monuments_keep_their_land(survey, decoded)
 }
 
+// The promises that don't depend on which corners the map lists, and so hold for a thinned one too.
+pub spec fn keeps_promises_to_owners(survey: Survey, limits: Limits, decoded: Plan) -> Bool {
+  decoded.parcels.size == survey.plan.parcels.size
+    and (every i in 0..decoded.parcels.size {
+      decoded.parcels[i].name == survey.plan.parcels[i].name
+        and keeps_area(survey, limits, decoded, i)
+    })
+    and have_same_neighbors(survey.plan, decoded)
+    and (every corner in survey.plan.corners {
+      if corner.is_fixed { decoded.corners.has(corner) }
+    })
+    and monuments_keep_their_land(survey, decoded)
+}
+
 spec fn monuments_keep_their_land(survey: Survey, decoded: Plan) -> Bool {
   every monument in survey.unused_monuments { is_on_same_land(survey.plan, decoded, monument.at) }
 }

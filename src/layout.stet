@@ -13,7 +13,7 @@ import ./plan { Corner, Plan, Ring, Side, all_sides, ring_sides, sides_before }
 import ./soundness {
   Spot, east, has_all_its_corners, has_clear_corners, has_no_overlap, is_between, is_land_of,
   is_listed_contact, is_on_boundary, spot_at, meets_only_at_corners, position, runs_east_under,
-  touch_at, winding_number, winding_of,
+  sides_have_length, touch_at, winding_number, winding_of,
 }
 
 pub type Fault =
@@ -31,6 +31,7 @@ type Span { start: Point, end: Point, side: Side, has_parcel_above: Bool } where
 pub fn find_fault(plan: Plan) -> Fault? {
   claim if result is none { meets_only_at_corners(plan) and has_no_overlap(plan) }
   claim if result is none { has_all_its_corners(plan) and has_clear_corners(plan) }
+  claim if result is none { sides_have_length(plan) }
   claim if result is some(fault) { fault.is_real(plan) }
 
   var owners = List<Size?>()
@@ -60,6 +61,7 @@ pub fn locate(plan: Plan, monuments: [Corner]) -> List<Size?> fails Fault {
 fn examine(plan: Plan, edit owners: List<Size?>) -> Fault? {
   claim if result is none { meets_only_at_corners(plan) and has_no_overlap(plan) }
   claim if result is none { has_all_its_corners(plan) and has_clear_corners(plan) }
+  claim if result is none { sides_have_length(plan) }
   claim if result is none {
     owners.size == plan.corners.size
       and every i, corner in plan.corners { is_land_of(plan, corner.at, owners[i]) }

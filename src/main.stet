@@ -2,7 +2,7 @@
 import cli
 import io
 import system
-import ./audit { Limits, keeps_promises, states_areas }
+import ./audit { Limits, keeps_promises, keeps_promises_to_owners, states_areas }
 import ./geojson
 import ./geometry { Meters }
 import ./importing
@@ -135,6 +135,7 @@ fn pack(file: cli.File, options: PackOptions) {
             options.asked_limits(),
             packed.decode(saved),
           )
+          and keeps_promises_to_owners(surveyed, options.asked_limits(), packed.decode(saved))
       }
     }
   }

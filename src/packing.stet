@@ -1,12 +1,12 @@
 // Turns a survey into a packed map and its statement.
 import csv
-import ./audit { Account, Limits, keeps_promises, states_areas }
+import ./audit { Account, Limits, keeps_promises, keeps_promises_to_owners, states_areas }
 import ./geometry { Area, in_square_meters, square_meters }
 import ./layout
 import ./packed
 import ./plan { Corner, Parcel, Plan, parcel_area }
 import ./rounding
-import ./soundness { has_all_its_corners, is_on_boundary }
+import ./soundness { has_all_its_corners, is_on_boundary, same_shapes_have_same_neighbors }
 import ./survey { Survey }
 import ./thinning { thin }
 
@@ -23,6 +23,10 @@ pub fn pack(survey: Survey, limits: Limits) -> PackedMap fails layout.Fault {
   }
 
   claim if succeeds { keeps_promises(survey, limits, packed.decode(result.bytes)) }
+  claim if succeeds {
+    keeps_promises_to_owners(survey, limits, packed.decode(result.bytes))
+  }
+
   claim if succeeds { layout.find_fault(packed.decode(result.bytes)) is none }
   claim if succeeds {
     states_areas(result.accounts, survey, limits, packed.decode(result.bytes))
@@ -56,6 +60,25 @@ pub fn pack_thinned(survey: Survey, limits: Limits) -> PackedMap fails layout.Fa
   claim fails == (find_fault(survey) is not none)
   claim if succeeds {
     keeps_promises(thin(survey), limits, packed.decode(result.bytes))
+  }
+
+  claim if succeeds {
+    keeps_promises_to_owners(survey, limits, packed.decode(result.bytes))
+  } by {
+    same_shapes_have_same_neighbors(survey.plan, thin(survey).plan)
+  }
+
+  claim if succeeds {
+    states_areas(result.accounts, survey, limits, packed.decode(result.bytes))
+  }
+
+  claim if succeeds {
+    every monument in survey.unused_monuments { not is_on_boundary(survey.plan, monument.at) }
+  }
+
+  claim if succeeds {
+    exact = thin(survey).plan
+    packed.decode(result.bytes) == exact or result.bytes.size < packed.encode(exact).size
   }
 
   if find_fault(survey) is some(fault) { fail fault }

@@ -58,6 +58,10 @@ pub spec fn has_all_its_corners(plan: Plan) -> Bool {
   }
 }
 
+pub spec fn sides_have_length(plan: Plan) -> Bool {
+  every side in all_sides(plan) { position(plan, side.from) != position(plan, side.to) }
+}
+
 // Each corner has a place of its own, and isn't partway along a side, even if no parcel lists it.
 pub spec fn has_clear_corners(plan: Plan) -> Bool {
   every i, corner in plan.corners {

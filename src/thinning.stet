@@ -140,6 +140,7 @@ spec fn corners_of(plan: Plan, ring: [Size]) -> [Corner?] {
   ring.map(corner => plan.corners.get(corner))
 }
 
+// It's not a monument, and every ring that lists it runs straight through it.
 spec fn is_peg(plan: Plan, corner: Int) -> Bool {
   plan.corners.get(corner)?.is_fixed == false and every parcel in plan.parcels {
     every ring in parcel.rings { never_turns_at(plan, ring, corner) }

@@ -15,6 +15,13 @@ spec fn Measure.of(self, a: Point, b: Point) -> Int {
   }
 }
 
+spec fn Measure.is_valid(self) -> Bool {
+  match self {
+    :area => true
+    :winding(spot) | :contact(spot) => spot.parts > 0
+  }
+}
+
 proof fn sides_add_up(measure: Measure, a: Point, peg: Point, b: Point) {
   require is_between(peg, a, b), measure.is_valid()
   claim measure.of(a, peg) + measure.of(peg, b) == measure.of(a, b)
@@ -24,13 +31,6 @@ proof fn sides_add_up(measure: Measure, a: Point, peg: Point, b: Point) {
     unfold measure.of(a, peg)
     unfold measure.of(peg, b)
     unfold measure.of(a, b)
-  }
-}
-
-spec fn Measure.is_valid(self) -> Bool {
-  match self {
-    :area => true
-    :winding(spot) | :contact(spot) => spot.parts > 0
   }
 }
 
@@ -119,6 +119,7 @@ proof fn stays_straight(plan: Plan, ring: [Size], at: Int, i: Int) {
   }
 }
 
+// The pegs go one at a time, which avoids any question of where the ring starts.
 proof fn all_pegs_go(plan: Plan, ring: [Size], stays: fn(Size) -> Bool, measure: Measure) {
   require measure.is_valid()
   require every i in 0..ring.size { stays(ring[i]) or is_straight_at(plan, ring, i) }
@@ -195,6 +196,7 @@ proof fn parcel_keeps_its_sum(before: Plan, after: Plan, parcel: Int, measure: M
   }
 }
 
+// The rest shows that the definitions of area and shape are such sums.
 proof fn shoelace_is_a_sum(plan: Plan, ring: [Size], count: Int) {
   require every corner in ring { corner < plan.corners.size }
   require 0 < count <= ring.size
