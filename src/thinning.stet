@@ -77,14 +77,7 @@ fn find_pegs(plan: Plan) -> List<Bool> {
   claim every corner in 0..result.size { result[corner] == is_peg(plan, corner) }
 
   var pegs = plan.corners.map(corner => not corner.is_fixed)
-  for done, parcel in plan.parcels {
-    invariant pegs.size == plan.corners.size and every corner in 0..pegs.size {
-      pegs[corner]
-        == (not plan.corners[corner].is_fixed and every i in 0..done {
-          every ring in plan.parcels[i].rings { never_turns_at(plan, ring, corner) }
-        })
-    }
-
+  for parcel in plan.parcels {
     spec before = pegs
     for rings_done, ring in parcel.rings {
       invariant pegs.size == before.size and every corner in 0..pegs.size {

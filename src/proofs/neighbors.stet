@@ -122,12 +122,10 @@ proof fn listed_contact_has_a_spot(plan: Plan, first: Side, second: Side, places
   if join_same_corners(first, second) {
     spot = if east(a) < east(b) { just_after(a, b) } else { just_after(b, a) }
     if east(a) < east(b) { is_just_after(a, b) } else { is_just_after(b, a) }
-    prove spot.contact(a, b) > 0 and spot.contact(c, d) > 0
     prove is_on_both(plan, first.parcel, second.parcel, spot) and spot.is_off_grid()
   } else {
     spot = spot_at(if places.first == 0 { a } else { b })
     prove spot.contact(a, b) > 0 and spot.contact(c, d) > 0
-    prove is_on_both(plan, first.parcel, second.parcel, spot)
   }
 }
 
@@ -144,7 +142,6 @@ proof fn is_just_after(a: Point, b: Point) {
 
   claim spot.contact(a, b) > 0 and spot.contact(b, a) > 0 and spot.is_off_grid()
 
-  prove 2 * spot.east() == (2 * east(a) + 1) * spot.parts
   prove spot.left_of(a, b) == 0 and spot.left_of(b, a) == 0
 }
 
@@ -190,10 +187,6 @@ proof fn spot_has_places(spot: Spot, a: Point, b: Point, c: Point, d: Point) {
   (first, second) = (spot.steps_from(a), spot.steps_from(c))
   (m, n) = (width(a, b), width(c, d))
   places = Places { first: first * n, second: second * m, whole: m * n * spot.parts }
-  prove a.x * places.whole + (b.x - a.x) * places.first == spot.x * m * n
-  prove a.y * places.whole + (b.y - a.y) * places.first == spot.y * m * n
-  prove c.x * places.whole + (d.x - c.x) * places.second == spot.x * m * n
-  prove c.y * places.whole + (d.y - c.y) * places.second == spot.y * m * n
   prove places.coincide(a, b, c, d) and (places.avoid_ends() or not spot.is_off_grid())
 }
 
@@ -213,7 +206,8 @@ proof fn is_that_far_along(spot: Spot, a: Point, b: Point) {
   claim a.x * whole + (b.x - a.x) * part == spot.x * width(a, b)
   claim a.y * whole + (b.y - a.y) * part == spot.y * width(a, b)
 
-  // These are how far the spot is from that place on the line, along each axis.
+  // This is why: along each axis, the gap between the spot and that place is a multiple of the
+  // spot's distance from the line, which is zero.
   (ahead, span) = (spot.east() - east(a) * spot.parts, east(b) - east(a))
   prove (a.x * spot.parts - spot.x) * span + (b.x - a.x) * ahead == spot.left_of(a, b)
   prove (a.y * spot.parts - spot.y) * span + (b.y - a.y) * ahead == -lean * spot.left_of(a, b)

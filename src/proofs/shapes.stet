@@ -30,7 +30,6 @@ proof fn sides_add_up(measure: Measure, a: Point, peg: Point, b: Point) {
   prove measure.of(a, peg) + measure.of(peg, b) == measure.of(a, b) by {
     unfold measure.of(a, peg)
     unfold measure.of(peg, b)
-    unfold measure.of(a, b)
   }
 }
 
@@ -79,9 +78,7 @@ proof fn one_peg_goes(plan: Plan, ring: [Size], at: Int, measure: Measure) {
   previous = ring[index_before(ring, at)]
   next = ring[index_after(ring, at)]
   sides_add_up(measure, position(plan, previous), position(plan, ring[at]), position(plan, next))
-  prove ring.without(at) == head + tail
   if tail.size > 0 {
-    prove ring == ring[..at + 1] + tail
     paths_join(plan, ring[..at + 1], tail, measure)
     if at > 0 { paths_join(plan, head, tail, measure) }
   }
@@ -91,7 +88,6 @@ proof fn stays_between(a: Point, b: Point, c: Point, d: Point) {
   require is_between(b, a, c), is_between(c, b, d)
   claim is_between(b, a, d) and is_between(c, a, d)
 
-  parts_are_in_line(spot_at(a), b, c, d)
   parts_are_in_line(spot_at(d), a, b, c)
 }
 
@@ -151,12 +147,6 @@ proof fn same_corners_same_sum(
   claim along(before, ring, measure) == along(after, same, measure)
   claim around(before, ring, measure) == around(after, same, measure)
 
-  prove ring.size == same.size
-  prove every i in 0..ring.size {
-    corners_of(before, ring)[i] == corners_of(after, same)[i]
-      and position(before, ring[i]) == position(after, same[i])
-  }
-
   if ring.size > 0 {
     same_corners_same_sum(before, ring[..ring.size - 1], after, same[..same.size - 1], measure)
   }
@@ -190,9 +180,6 @@ proof fn parcel_keeps_its_sum(before: Plan, after: Plan, parcel: Int, measure: M
     } by {
       ring_keeps_its_sum(before, after, parcel, j, measure)
     }
-
-    prove thinned.map(ring => around(after, ring, measure))
-      == rings.map(ring => around(before, ring, measure))
   }
 }
 
@@ -294,9 +281,10 @@ proof fn areas_are_kept(before: Plan, after: Plan) {
   prove every i in 0..before.parcels.size {
     true_area(after.corners, after.parcels[i]) == true_area(before.corners, before.parcels[i])
   } by {
-    parcel_keeps_its_sum(before, after, i, :area)
+    // Both areas are sums of this kind, and the sums are equal.
     area_is_a_sum(before, i)
     area_is_a_sum(after, i)
+    parcel_keeps_its_sum(before, after, i, :area)
   }
 }
 
