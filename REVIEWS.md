@@ -24,3 +24,41 @@ README.md or NOTES.md names each of these gaps, so none is counted as a bug. Eac
 9. **Should one owner's parcels share an allowance?** SPEC.md speaks of holdings, but a survey can't name one, so nothing limits the sum of their changes beyond each parcel's own allowance.
 
 NOTES.md's two open questions on `--thin` stand too. A monument on a straight side stays, and so does a corner where three plots meet, though the ticket says each straight corner goes.
+
+## 2027-01-09, again, at f03a242
+**One bug was found, and it's about time.** No wrong map or statement was found, beyond the gaps below.
+
+### Bug: `import` takes minutes to refuse a large file in degrees that has monuments
+**Input.** 62,500 plots of about 200 m, with a monument at each corner, in longitude and latitude (29 MB). GeoJSON is in degrees by default, so that's an easy slip. Save what this Python prints as district.geojson, and run `import district.geojson --snap 0.5`.
+
+    import json, random
+    r = random.Random(1).uniform
+    p = {(i, j): [36.8 + .0018 * (i + r(-.2, .2)), -1.3 + .0018 * (j + r(-.2, .2))]
+         for i in range(251) for j in range(251)}
+    f = lambda name, kind, at: {"type": "Feature", "properties": {"name": name},
+                                "geometry": {"type": kind, "coordinates": at}}
+    plots = [f(f"Plot {i}-{j}", "Polygon", [[p[i, j], p[i+1, j], p[i+1, j+1], p[i, j+1], p[i, j]]])
+             for i in range(250) for j in range(250)]
+    monuments = [f(None, "Point", at) for at in p.values()]
+    print(json.dumps({"type": "FeatureCollection", "features": plots + monuments}))
+
+**The right answer** is "it seems to be in degrees", with exit code 1, in about a second. README.md gives 0.4 s for 60,000 plots, and allows a snap of up to 1. With the same snap, it takes under a second to import this district in meters, or to refuse it in degrees without its monuments.
+
+**The program** gave that message after 213 s of silence. It took 42 s with `--snap 0.1`, and 2 s with the default snap. A like file of 10,000 plots took 6 to 8 s with `--snap 0.5`.
+
+### What else was tried, on the built program
+- Rules 8 and 16, on 1,500 generated surveys. Each map and statement was byte for byte that of a build from before `--thin` (e3e98d3), and that build read every thinned map. A separate viewer in Python read all 3,000 maps as `unpack` does. No thinned map was the larger one.
+- The largest GeoJSON file allowed, with 4,673,270 plots. It was imported in 79 s and 6.6 GB, and packed in 186 s. One more byte is refused.
+- 10,000 nested parcels, a spiral, a boundary with a corner every 5 cm, diagonal strips, a fan of 50,000, mixed allowances, and 200,000 unlisted monuments. Each was packed four ways, exported and imported again. The slowest run took 10 s.
+- About 1,700 curved boundaries that each neighbor traced separately. Each was joined along its whole length, or refused. Only those with a position every 2 cm were refused, and the messages that I read were about a narrow parcel's area.
+- Names with joiners, direction marks and unusual spaces, through `unpack` and back. Exponents that overflow, closed standard streams, a limit on file size, a replaced map's permissions, and odd paths at `--out`.
+
+### For the owner to decide
+These follow rules that README.md or NOTES.md gives, so none is counted as a bug. Each run exits with 0, and the worst are first. The nine questions above still stand.
+
+10. **Should `--out` replace a text file that happens to begin with `PCL1`?** A register whose first line is `PCL1001,Amina,3030` is taken for a damaged map, and is lost.
+11. **Should `import` warn of Web Mercator?** It's in meters and flat, as README.md asks, but doesn't keep areas. The square from (1113195, 8399738) to (1113395, 8399938), at 60° north, is stated as 40,000 m². On the ground it's about 10,000.
+12. **Should a name that holds a parcel's whole line be refused?** Join a file that ends in `parcel West: a b c d`, with no line ending, to one that starts with `parcel East: b e f c`. West is gone, and East is named `West: a b c dparcel East`. Likewise, `parcel West: a b c d // was: a b c` is read as the old triangle, with 600 m² for 1,200.
+13. **Should a MultiPolygon's parts share its `allow`?** This is question 9, where the file does name the holding. One with `"allow":"0.5m2"` and four parts lost 1.244 m². The parts were (1000.3, 1000.3) to (1050.1, 1050.7), repeated every 102.4 m to the east.
+14. **Should `import` warn of a property `ALLOW`?** Files that come from shapefiles often have their properties in capitals. `--name NAME` finds the names, but `"ALLOW":"0m2"` is ignored, and the plot from (1000.3, 1000.3) to (1100.1, 1100.7) lost 0.776 m².
+15. **Should one position in meters let a file in degrees through?** Add a monument at (255000, 9856000) to a farm from (36.80, -1.30) to (36.82, -1.28). The farm's 490 hectares are stated as 0.0004 m².
