@@ -1,8 +1,7 @@
 # Notes
 
 ## Open questions about the spec
-- **Does `--thin` leave out a monument on a straight side?** It doesn't. The ticket says each corner, but the side could then be rounded away from the monument, against rule 10. It stays even with `--max-shift 0`, so the phone always shows it.
-- **Does `--thin` leave out a corner that's straight in one ring, where another ring turns?** It doesn't, and every ring still lists it. Without it, one parcel would change its shape, or the two would part or overlap, against rules 2, 3 and 15.
+None.
 
 ## Rules that must always hold
 1. My parcel's area on the phone differs from its surveyed area by no more than its allowed error, measured with exact integers.
@@ -33,6 +32,7 @@
 - The map keeps parcels' names and which corners are monuments, but not corners' names or allowances. Outlines are stored counterclockwise, and holes clockwise.
 - Parcels' names are unique, and may have spaces, colons and #. But one with a colon, three or more corners and then a # is taken for a parcel with a comment after it, and refused. In the statement, a name that a spreadsheet would run as a formula gets a ' before it.
 - `--thin` judges the surveyed positions, exactly, and only once the survey has passed its checks. So a faulty survey gets the same message as without it.
+- `--thin` keeps a monument on a straight side even with `--max-shift 0`. If any ring turns at a corner, every ring still lists it.
 - A ring that loses its first corner to `--thin` starts at the next one that stays, in the order that `unpack` prints.
 - The summary counts the corners that are in the map. Those that were thinned out are counted last, once each, and not as unused.
 - The same survey and options always give the same map.
