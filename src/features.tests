@@ -19,3 +19,8 @@ pub fn polygon(name: Str, rings: Str) -> Text {
 }
 
 pub fn monument(position: Str) -> Text { shape("", "Point", position) }
+
+// Puts a `crs` member first in an object.
+pub fn with_crs(crs: Str, object: Str) -> Text { `{"crs":` + "{crs},{object[1..]}" }
+
+pub fn named_crs(name: Str) -> Text { `{"type":"name","properties":{"name":"` + name + `"}}` }

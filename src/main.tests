@@ -4,7 +4,7 @@ import server/scenarios {
   CommandResult, check_all_or_nothing, check_concurrent, main_host, read_file, read_file_bytes,
   run_command, write_file,
 }
-import ./features { collection, monument, polygon, shape }
+import ./features { collection, monument, named_crs, polygon, shape, with_crs }
 import ./geometry { Point }
 import ./model
 import ./villages
@@ -603,6 +603,39 @@ test "import refuses degrees" with scenarios {
     for beyond in ["[-180.001,0]", "[180.001,0]", "[0,-90.001]", "[0,90.001]"] {
       expect run_import([farm, monument(beyond)]).exit_code == 0
     }
+  })
+}
+
+fn run_import_in(crs: Str, features: [Text], options: Str = "") -> CommandResult {
+  write_file("v", with_crs(crs, collection(features)))
+  run_command("import v {options}")
+}
+
+const use_utm = "so project it to UTM, or add --meters if it's on another grid in true meters. "
+  + "Web Mercator and feet give wrong areas"
+
+test "import refuses Web Mercator and feet" with scenarios {
+  name = each("urn:ogc:def:crs:EPSG::3857", "EPSG:2263")
+  square = polygon(
+    "Square",
+    "[[1113195,8399738],[1113395,8399738],[1113395,8399938],[1113195,8399938],[1113195,8399738]]",
+  )
+  not_utm = "its crs \"{name}\" isn't a UTM zone, {use_utm}"
+  with_tool(() => {
+    expect run_import_in(named_crs(name), [square]) == import_refusal([not_utm])
+    expect run_import_in(named_crs(name), [square, "null"])
+      == import_refusal(["feature 2: it has no geometry", not_utm])
+    expect run_import_in(named_crs(name), [square], "--meters") == run_import([square])
+    expect run_import_in(`{"type":"link"}`, [square])
+      == import_refusal(["its crs doesn't name exactly one projection, {use_utm}"])
+  })
+}
+
+test "a file in degrees is told so, whatever its crs" with scenarios {
+  name = each("urn:ogc:def:crs:OGC:1.3:CRS84", "EPSG:32737")
+  farm = polygon("Farm", "[[36.8,-1.3],[36.82,-1.3],[36.82,-1.28],[36.8,-1.28],[36.8,-1.3]]")
+  with_tool(() => {
+    expect run_import_in(named_crs(name), [farm], "--snap 0.5") == import_refusal([in_degrees])
   })
 }
 
