@@ -1,6 +1,6 @@
 import random
 import ./audit { Limits }
-import ./features { collection, polygon }
+import ./features { collection, monument, named_crs, polygon, shape, with_crs }
 import ./geojson
 import ./joining_model
 import ./model
@@ -64,6 +64,90 @@ test "what pack would refuse is named by its parcels and a position" {
 test "a crossing is found between sides as long as the world" {
   bow = polygon("A", "[[-1e9,-1e9],[1e9,1e9],[1e9,-1e9],[-1e9,1e9]]")
   expect reasons_for([bow]) == ["parcel A: a ring crosses itself near (0.000, 0.000)"]
+}
+
+fn gets_survey(file: Str, is_in_meters: Bool) -> Bool {
+  rules = Rules { snap: 10, tolerance: :percent(0.1), is_in_meters }
+  _ = to_survey(geojson.read(file, "name"), rules) catch Refusal(_) { return false }
+  true
+}
+
+const far_triangle = "[[1000,1000],[1040,1000],[1000,1030]]"
+
+// Gives the crs to each kind of object that can have one, by itself and inside a UTM collection.
+fn expect_trust(crs: Str, is_trusted: Bool) {
+  (plot, point) = (polygon("A", far_triangle), monument("[900,900]"))
+  in_geometry = `"geometry":{"crs":` + "{crs},"
+  inner: List<Text> = [
+    collection([with_crs(crs, plot), point]),
+    collection([plot, with_crs(crs, point)]),
+    collection([plot.replace(`"geometry":{`, in_geometry), point]),
+    collection([plot, point.replace(`"geometry":{`, in_geometry)]),
+  ]
+  in_utm = inner.map(file => with_crs(named_crs("EPSG:32737"), file))
+  for file in inner + in_utm + [with_crs(crs, collection([plot, point]))] {
+    expect gets_survey(file, is_in_meters: false) == is_trusted
+    expect gets_survey(file, is_in_meters: true)
+  }
+}
+
+test "without --meters, only a UTM zone's name gets a survey, wherever it's given" (drawn: u16) {
+  var zones = Set<Text>()
+  for zone in 1..=60 {
+    for start in [
+      "EPSG:326", "EPSG:327", "urn:ogc:def:crs:EPSG::326", "urn:ogc:def:crs:EPSG::327",
+    ] {
+      zones.add(start + zone.zero_pad(2))
+    }
+  }
+
+  for code in [Int(drawn), 32_590 + Int(drawn) % 180, 32_600, 32_660, 32_661, 32_701, 32_761] {
+    for start in ["EPSG:", "urn:ogc:def:crs:EPSG::"] {
+      expect_trust(named_crs("{start}{code}"), zones.has("{start}{code}"))
+    }
+  }
+}
+
+test "a name that's only like a zone's gets no survey" {
+  start = each(
+    "",
+    "epsg:",
+    "ESRI:",
+    " EPSG:",
+    "EPSG::",
+    "EPSG:0",
+    "EPSG:+",
+    "EPSG:1",
+    "EPSG:EPSG:",
+    "urn:ogc:def:crs:EPSG:",
+    "urn:ogc:def:crs:EPSG:6.6:",
+    "urn:ogc:def:crs:EPSG::EPSG:",
+  )
+  expect_trust(named_crs("{start}32737"), false)
+  expect_trust(named_crs("EPSG:32737{each("0", " ", ".0", "+5773")}"), false)
+}
+
+test "a crs that doesn't give just one name gets no survey, unless it's null" {
+  (utm, mercator) = (named_crs("EPSG:32737"), named_crs("EPSG:3857"))
+  unclear: List<Text> = [
+    "false",
+    "[]",
+    "\{}",
+    `"EPSG:32737"`,
+    `{"name":"EPSG:32737"}`,
+    `{"properties":{"name":null}}`,
+    `{"properties":{"name":32737}}`,
+    `{"properties":{"name":"EPSG:32737","name":"EPSG:3857"}}`,
+    `{"properties":{"name":"EPSG:3857","name":"EPSG:32737"}}`,
+    "{utm},\"crs\":{mercator}",
+    "{mercator},\"crs\":null",
+  ]
+  for crs in unclear { expect_trust(crs, false) }
+  expect_trust("null", true)
+
+  // This is only a property that's called crs.
+  plot = shape(`"name":"A","crs":` + mercator, "Polygon", "[{far_triangle}]")
+  expect gets_survey(collection([plot]), is_in_meters: false)
 }
 
 // Returns a parcel's area by the model, whichever way its rings run.
