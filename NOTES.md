@@ -1,7 +1,7 @@
 # Notes
 
 ## Open questions about the spec
-None.
+- **Does a `crs` on a feature or a geometry count?** It does, as the collection's does, even in a UTM collection. The ticket only describes the collection's, but some programs write it on each geometry, and ignoring that would break rule 17.
 
 ## Rules that must always hold
 1. My parcel's area on the phone differs from its surveyed area by no more than its allowed error, measured with exact integers.
@@ -20,6 +20,7 @@ None.
 14. Joining never changes a parcel's area by more than its allowed error, or without saying so.
 15. Thinning alone never changes a parcel's shape or area.
 16. Without `--thin`, every map and statement is byte for byte as it was before that option.
+17. Without `--meters`, a file that names a projection other than UTM never gets a survey.
 
 ## Other rules
 - In a survey, a coordinate that isn't a whole number of millimeters is refused, and never rounded. One beyond a million kilometers is refused by `import` too, which keeps the arithmetic exact. Trailing zeros and exponents are accepted, as in 1.2300 and 4.1e6.
@@ -40,6 +41,7 @@ None.
 - `--out` is checked before the survey's lines are, and again just before the map is saved. `/dev/stdout` and `/dev/fd/3` are links, so they're refused when they lead to an ordinary file that isn't a map.
 - `--snap` is in whole millimeters, as `--max-shift` is.
 - `import` judges whether a file is in degrees by its rounded coordinates, monuments included. If some features can't be read, it lists them, and judges by the positions that it could read.
+- A zone's name has to be spelled exactly, as text. A `crs` that's given twice is refused, unless there's `--meters`. The message about the `crs` comes after those about features, and is for the first one that isn't a zone.
 - A GeoJSON ring needn't be closed. Its closing position is dropped before joining, so it can't become a different corner from the first.
 - A corner doesn't join a side that two rings share if either of them lists it.
 - Corners that are equally far along a side go in the order made, the way that the first ring with that side runs.

@@ -44,7 +44,36 @@ fn is_corner_number(word: Str, corner_count: Size) -> Bool {
   word.to_int() is some(number) and 1 <= number <= corner_count and word == "{number}"
 }
 
-pub fn looks_like_degrees(corners: [Corner]) -> Bool {
+// Says why a drawing can't be taken to be in true meters, if it can't.
+pub fn of_units(drawing: Drawing) -> Text? {
+  claim (result is none) == seems_in_meters(drawing)
+
+  if looks_like_degrees(drawing.plan.corners) {
+    return "it seems to be in degrees, so project it to meters, or add --meters if it isn't"
+  }
+
+  advice = "so project it to UTM, or add --meters if it's on another grid in true meters. "
+    + "Web Mercator and feet give wrong areas"
+  for projection in drawing.projections {
+    name = projection else return "its crs doesn't name exactly one projection, {advice}"
+    if not is_utm_zone(name) { return "its crs \"{name}\" isn't a UTM zone, {advice}" }
+  }
+
+  none
+}
+
+pub spec fn seems_in_meters(drawing: Drawing) -> Bool {
+  not looks_like_degrees(drawing.plan.corners)
+    and every projection in drawing.projections { projection is some(name) and is_utm_zone(name) }
+}
+
+fn is_utm_zone(name: Str) -> Bool {
+  code =
+    name.strip_prefix("EPSG:") else name.strip_prefix("urn:ogc:def:crs:EPSG::") else return false
+  code.size == 5 and code.parse_digits(10) is some(32601..=32660 | 32701..=32760)
+}
+
+fn looks_like_degrees(corners: [Corner]) -> Bool {
   not corners.is_empty()
     and corners.all(corner => corner.at.x.abs() <= 180_000 and corner.at.y.abs() <= 90_000)
 }

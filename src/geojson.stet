@@ -12,6 +12,7 @@ pub data Drawing {
   plan: Plan = Plan { corners: [], parcels: [] },
   origins: List<Origin> = [],  // There's one for each parcel.
   flaws: List<Flaw> = [],
+  projections: Set<Text?> = Set(),  // Each crs's name, or none if it doesn't give exactly one.
 }
 
 pub data Origin { feature: Feature, allowance: Allowance? }
@@ -36,6 +37,7 @@ pub fn read(bytes: [u8], name_property: Str) -> Drawing fails Unreadable {
   }
 
   var drawing = Drawing {}
+  drawing.read_crs(document.root())
   for i, node in list(member(document.root(), "features"), "features") {
     var feature = Feature { number: i + 1, name: none }
     drawing.read_feature(node, name_property, edit feature) catch e { drawing.note(feature, e) }
@@ -54,11 +56,26 @@ fn Drawing.note(edit self, feature: Feature, problem: Unreadable) {
   @flaws.push(Flaw { feature, reason: problem.reason })
 }
 
+// A collection, a feature and a geometry can each have a crs. One that's null says nothing.
+fn Drawing.read_crs(edit self, object: json.Node) {
+  name = {
+    crs = member(object, "crs")
+    if not crs.has_value() { return }
+    member(member(crs, "properties"), "name").as_text()
+  } catch Unreadable(_) {
+    none
+  }
+
+  @projections.add(name)
+}
+
 // This goes on past a flaw where it can, so that one run finds as many as possible.
 fn Drawing.read_feature(edit self, node: json.Node, name_property: Str, edit feature: Feature) {
   properties = member(node, "properties")
   feature.name = read_name(member(properties, name_property))
   geometry = member(node, "geometry")
+  @read_crs(node)
+  @read_crs(geometry)
   kind = member(geometry, "type").as_text() else fail Unreadable { reason: "it has no geometry" }
   coordinates = member(geometry, "coordinates")
   parts: List<json.Node> = match kind {

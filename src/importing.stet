@@ -25,6 +25,7 @@ pub fn to_survey(drawing: Drawing, rules: Rules) -> Imported fails Refusal {
   }
 
   claim if succeeds { drawing.flaws.is_empty() }
+  claim if succeeds { rules.is_in_meters or faults.seems_in_meters(drawing) }
   claim if succeeds { keeps_positions(drawing.plan, result.joined, rules.snap) }
   claim if succeeds {
     keeps_areas(drawing, result.joined, rules.tolerance, result.changes)
@@ -78,12 +79,11 @@ spec fn land_within(corners: [Corner], rings: [Ring]) -> Int {
 
 fn check_features(drawing: Drawing, corner_count: Size, rules: Rules) {
   claim if succeeds { drawing.flaws.is_empty() }
+  claim if succeeds { rules.is_in_meters or faults.seems_in_meters(drawing) }
 
   var reasons = faults.of_features(drawing, corner_count)
   if reasons.is_empty() and drawing.plan.parcels.is_empty() { reasons.push("it has no parcels") }
-  if not rules.is_in_meters and faults.looks_like_degrees(drawing.plan.corners) {
-    reasons.push("it seems to be in degrees, so project it to meters, or add --meters if it isn't")
-  }
+  if not rules.is_in_meters and faults.of_units(drawing) is some(reason) { reasons.push(reason) }
 
   if not reasons.is_empty() { fail Refusal { reasons } }
 }

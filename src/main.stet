@@ -41,7 +41,8 @@ type Command =
 
 data ImportOptions {
   name: Text = "name",  // the property that has each parcel's name
-  meters: Bool,  // accept coordinates that look like degrees
+  // take the coordinates for true meters, even if they look like degrees or aren't UTM
+  meters: Bool,
   snap: SnapMeters = 0.01,  // how many meters apart two boundaries may be, and be joined
   tolerance: Tolerance = :percent(0.1),  // how much joining may change an area, as in 0.1% or 2.5m2
 }
@@ -92,6 +93,7 @@ fn import_geojson(file: cli.File, options: ImportOptions) {
       text == checked.text
         and asked.snap == options.snap.units
         and asked.tolerance == options.tolerance
+        and asked.is_in_meters == options.meters
         and any geojson.read(source, property) returned found {
           found == drawing and property == options.name and any io.read(from, _) returned contents {
             from == file.path() and contents == source
