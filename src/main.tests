@@ -150,6 +150,35 @@ test "a bad survey is refused, and the old map stays" with scenarios {
   })
 }
 
+const six_corners =
+  "corner a 0 0\ncorner b 40 0\ncorner c 40 30\ncorner d 0 30\ncorner e 80 0\ncorner f 80 30\n"
+
+test "a name can't swallow a parcel's corners" with scenarios {
+  line = each(
+    "parcel West: a b c d // was: a b c",
+    "parcel West: a b c dparcel East: b e f c",
+    "parcel West: a b cparcel East: b e f c",
+  )
+  with_tool(() => {
+    write_file("s", "{six_corners}{line}\n")
+    expect run_command("pack s -o map") == refusal(
+      1,
+      "s:7: this parcel's name has a colon and then two corners, so the line may have a comment "
+        + "or a second parcel on it",
+    )
+    expect read_file("map") is none
+  })
+}
+
+test "other names can have colons" with scenarios {
+  with_tool(() => {
+    write_file("s", "{six_corners}parcel Berga 1:23: a b c d\nparcel Block: b side: b e f c\n")
+    areas = "1200.0000000,1200.0000000,0.0000000,1.2000000\n"
+    expect run_command("pack s -o map --max-shift 0").stdout
+      == "{heading}Berga 1:23,{areas}Block: b side,{areas}"
+  })
+}
+
 test "a monument that's on a boundary has to be listed there" with scenarios {
   with_tool(() => {
     write_file("at_corner", two_fields + "corner stone 39.871 50.207 fixed")
