@@ -234,7 +234,8 @@ test "a comment after a line is refused, or changes nothing" (seed: u32) {
   text = copy author.text
   lines = text.lines()
   for i, line in lines {
-    start = author.pick([" # ", "\t#", "#", " # 2026: was ", " #: "])
+    mark = author.pick(["#", "#", "//", ";", "--", "(", "/*", "was"])
+    start = author.pick([" ", "\t", ""]) + mark + author.pick(["", " ", " 2026: was ", ": "])
     comment = start + author.pick(lines[..=i])
     changed = "{lines[..i].join("\n")}\n{line}{comment}\n{lines[i + 1..].join("\n")}"
     survey = parse(changed) catch Mistake(_) { continue }
@@ -253,5 +254,40 @@ test "a line that ends another way is refused, or read as usual" (seed: u32) {
     changed = "{lines[..i].join("\n")}{ending}{lines[i..].join("\n")}"
     survey = parse(changed) catch Mistake(_) { continue }
     expect survey == parse(text)
+  }
+}
+
+// Whatever is joined to the end of a comment is part of it, so comments keep their endings.
+test "a line that has lost its ending is refused, or read as usual" (seed: u32) {
+  var author = Author { rng: random.new(seed) }
+  for _ in 0..=seed % 4 { author.write_parcel() }
+  lines = author.text.lines()
+  for i in 1..lines.size {
+    if lines[i - 1].trim().starts_with("#") { continue }
+    survey = parse(lines[..i].join("\n") + lines[i..].join("\n")) catch Mistake(_) { continue }
+    expect survey == parse(author.text)
+  }
+}
+
+test "a name is refused just if a colon's next two words are earlier corners" (seed: u32) {
+  var author = Author { rng: random.new(seed) }
+  for _ in 0..20 {
+    pieces: List<Text> = List.filled_by(author.rng.below(9), _ => {
+      author.pick([":", ":", ": ", " ", "a", "a ", " b", "  spare ", "later ", "é"])
+    })
+
+    name = "x{pieces.join("")}".trim()
+    swallows = List.filled_by(name.size, at => at).any(at => {
+      name[at] == ':'
+        and name[at + 1..].words().list() is [first, second, ..]
+        and [first, second].all(word => word is "a" | "b" | "spare")
+    })
+
+    text = "{corners}parcel {name}: a b c\ncorner later 5 5"
+    if swallows {
+      expect parse(text) fails Mistake(mistake) and mistake.line == text.lines().size - 1
+    } else {
+      expect parse(text).plan.parcels[0].name == name
+    }
   }
 }
