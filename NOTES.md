@@ -31,7 +31,7 @@
 - Corners that no parcel uses are left out of the map, even monuments. The summary on standard error counts them. The rules on sides and on two corners in one place still apply to such a monument, but not to other unused corners.
 - A side that passes near a monument is held back at both ends, however long it is. Each end moves less than half of the gap, so not at all if that's 2 mm or less.
 - The map keeps parcels' names and which corners are monuments, but not corners' names or allowances. Outlines are stored counterclockwise, and holes clockwise.
-- Parcels' names are unique, and may have spaces, colons and #. But one with a colon, three or more corners and then a # is taken for a parcel with a comment after it, and refused. In the statement, a name that a spreadsheet would run as a formula gets a ' before it.
+- Parcels' names are unique, and may have spaces, colons and #. One with a colon, three or more corners and then a # is refused as having a comment after it. One with a colon and then two corners only gets its own message if its line has no other fault. In the statement, a name that a spreadsheet would run as a formula gets a ' before it.
 - `--thin` judges the surveyed positions, exactly, and only once the survey has passed its checks. So a faulty survey gets the same message as without it.
 - `--thin` keeps a monument on a straight side even with `--max-shift 0`. If any ring turns at a corner, every ring still lists it.
 - A ring that loses its first corner to `--thin` starts at the next one that stays, in the order that `unpack` prints.
@@ -48,5 +48,5 @@
 - A Polygon with no rings, a MultiPolygon with no parts and a file with no parcels are faults. So is a member that's given twice, if it's one that `import` reads.
 - A monument needs no name. Its `allow` is ignored, and its name is only used in messages.
 - Names and `allow` are trimmed of all Unicode's spaces. `allow` has to be text with its unit, so a bare number is a fault.
-- It's parcels' names that can't repeat, so a Polygon `A (1)` clashes with a MultiPolygon `A` that has two parts, and a Polygon `A` doesn't. A name such as `A: 1 2 9 #3` is impossible only if the survey has those corners.
+- It's parcels' names that can't repeat, so a Polygon `A (1)` clashes with a MultiPolygon `A` that has two parts, and a Polygon `A` doesn't. A name such as `A: 1 9` is impossible only if the survey has those corners.
 - A ring has collapsed if it's left with fewer than three corners, passes one twice or encloses no area. A parcel whose holes leave it no area is listed with those. Only the first crossing or overlap is reported.

@@ -37,6 +37,10 @@ fn name_fault(name: Str, corner_count: Size) -> Text? {
     return "in a survey, this name would be taken for a parcel with a comment after it"
   }
 
+  if survey.has_corners_after_colon(name, word => is_corner_number(word, corner_count)) {
+    return "in a survey, the two numbers after this name's colon would be taken for corners"
+  }
+
   none
 }
 

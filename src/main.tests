@@ -166,7 +166,7 @@ test "a name can't swallow a parcel's corners" with scenarios {
       "s:7: this parcel's name has a colon and then two corners, so the line may have a comment "
         + "or a second parcel on it",
     )
-    expect read_file("map") is none
+    expect read_file("map") == old_map
   })
 }
 
@@ -699,10 +699,20 @@ test "import lists every feature that can't be read" with scenarios {
 }
 
 test "import accepts a name that only looks like a list of corners" with scenarios {
-  name = each("Block: 1 2 5 #4", "Block: 1 2 03 #4", "Block: 0 1 2 #4", "Block: 1 2 #4", "A: 1 2 3")
+  name = each("Block: 1 5 2 #4", "Block: 1 02 3 #4", "Block: 0 1 2 #4", "Block: 1 #4", "Berga 1:23")
   with_tool(() => {
     write_file("s", run_import([polygon(name, north_ring)]).stdout)
     expect run_command("pack s -o map").stdout.starts_with("{heading}{name},")
+  })
+}
+
+test "import refuses a name that pack would refuse in its survey" with scenarios {
+  name = each("Block: 1 2 5 #4", "Block: 1 2 03 #4", "Block: 1 2 #4", "A: 1 2 3", "Berga 1:4 4")
+  with_tool(() => {
+    expect run_import([polygon(name, north_ring)]) == import_refusal([
+      "feature 1 ({name}): in a survey, the two numbers after this name's colon would be taken "
+        + "for corners",
+    ])
   })
 }
 

@@ -122,6 +122,13 @@ fn Reader.read_parcel(edit self, text: Str) fails Mistake {
 
   if not @parcel_names.add(name) { fail @mistake("there's already a parcel {name}") }
   outline = @ring(corners, is_hole: false)
+  if has_corners_after_colon(name, word => @corner_by_name.has(word)) {
+    fail @mistake(
+      "this parcel's name has a colon and then two corners, so the line may have a comment "
+        + "or a second parcel on it"
+    )
+  }
+
   @last_parcel_area = ring_area(@corners, outline)
   @parcels.push(Parcel { name, rings: [outline] })
   @tolerances.push(none)
@@ -134,6 +141,27 @@ pub fn has_comment_after_corners(label: Str, is_corner: fn(Str) -> Bool) -> Bool
     if byte != '#' { continue }
     (_, some(listed)) = label[..at].cut_last(':') else continue
     if listed.words().all(word => is_corner(word)) and listed.words().count() >= 3 { return true }
+  }
+
+  false
+}
+
+// Whether some colon's next two words are corners, as they are if a parcel's own line has run on to
+// a later colon. Two are enough, since its third corner may be stuck to what follows.
+pub fn has_corners_after_colon(name: Str, is_corner: fn(Str) -> Bool) -> Bool {
+  if not name.has(':') { return false }
+
+  // No corner's name has a colon, so only a word's last colon can have a corner after it.
+  words = name.words().list()
+  for i, word in words {
+    (_, some(rest)) = word.cut_last(':') else continue
+    (first, second) = if rest.is_empty() {
+      (words.get(i + 1) else continue, words.get(i + 2) else continue)
+    } else {
+      (rest, words.get(i + 1) else continue)
+    }
+
+    if is_corner(first) and is_corner(second) { return true }
   }
 
   false

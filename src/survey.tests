@@ -54,6 +54,8 @@ test "each mistake is reported with its line" {
     ("parcel : a b c", "a parcel needs a name, with no control characters"),
     ("parcel x: a b c\nparcel x: a c d", "there's already a parcel x"),
     ("parcel x: a b z", "no earlier line gives corner z"),
+    ("parcel x: a b c // was: a b z", "no earlier line gives corner z"),
+    ("parcel x: a b c // see: ", "a boundary needs at least three corners"),
     ("parcel x:", "a boundary needs at least three corners"),
     ("parcel x: a b a", "a boundary needs at least three corners"),
     ("parcel x: a b c b d", "the boundary passes corner b twice"),
@@ -86,8 +88,15 @@ test "a comment can't hide the next line behind a lone carriage return" {
 }
 
 test "a name may still have colons, # and corners' names" {
-  name = each("Lot #3", "Block A: north river lot #3", "Block: a b #3", "Sheet 4: a b c", "#1: #2")
+  name = each("Lot #3", "Block A: north river lot #3", "Block: a #3", "Sheet 4: a", "#1: #2")
   expect parse("{corners}parcel {name}: a b c").plan.parcels[0].name == name
+}
+
+test "a name can't have two corners after a colon" {
+  text = "{corners}parcel {each("Block: a b #3", "Sheet 4: a b c", "1:2:a a")}: a b c"
+  expect parse(text) fails Mistake(mistake)
+    and mistake.line == text.lines().size
+    and mistake.message.contains("a colon and then two corners")
 }
 
 test "a damaged survey is read or refused, without a panic" (position: u16, byte: u8?) {
