@@ -737,6 +737,22 @@ test "import refuses to change an area by more than its allow, or else --toleran
   })
 }
 
+test "a holding in four parts loses no more than its allow" with scenarios {
+  parts = [(1000.3, 1050.1), (1102.7, 1152.5), (1205.1, 1254.9), (1307.5, 1357.3)].map(((w, e)) => {
+    "[[[{w},1000.3],[{e},1000.3],[{e},1050.7],[{w},1050.7]]]"
+  })
+
+  holding = shape(`"name":"A","allow":"0.5m2"`, "MultiPolygon", "[{parts.join(",")}]")
+  with_tool(() => {
+    imported = run_import([holding]).stdout
+    write_file("s", imported)
+    rows = run_command("pack s -o map").stdout.lines()[1..]
+    changes = rows.map(row => row.split(',').get(3)?.to_float() else panic("it's a number"))
+    expect changes.size == 4 and changes.sum().abs() <= 0.5
+    expect imported.count("\nallow 0.125000m2\n") == 4
+  })
+}
+
 test "by default, joining may change an area by 0.1%" with scenarios {
   (width, exit_code) = each(("5", 0), ("4.999", 1))
   square = polygon("A", "[[0,0],[{width},0],[{width},500],[0,500]]")
