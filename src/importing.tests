@@ -4,7 +4,9 @@ import ./features { collection, monument, named_crs, polygon, shape, with_crs }
 import ./geojson
 import ./joining_model
 import ./model
+import ./packed
 import ./plan { Ring }
+import ./tolerance { SixPlaces }
 import ./villages
 
 fn reasons_for(features: [Text]) -> List<Text> {
@@ -262,4 +264,45 @@ test "a map that's exported and imported with no snap is the same" (seed: u32) {
   rules = Rules { snap: 0, tolerance: :percent(0), is_in_meters: true }
   imported = to_survey(geojson.read(geojson.format(plan), "name"), rules)
   expect survey.parse(imported.text).plan == plan
+}
+
+// Returns the features for a holding whose parts are alike, so that their errors add up. Each has a
+// monument just off one corner, which joining moves that corner to.
+fn holding(allowance: Tolerance, part_count: Int, edit rng: random.Rng) -> List<Text> {
+  (width, height, gap) = (20_000 + rng.below(50_000), 20_000 + rng.below(50_000), rng.below(11))
+  var parts = List<Text>(), monuments = List<Text>()
+  for i in 0..part_count {
+    (x, y) = (1_000_300 + 102_400 * i, 1_000_300)
+    ring = [(x, y), (x + width, y), (x + width, y + height), (x, y + height)]
+    parts.push("[[{ring.map(((east, north)) => "[{east}e-3,{north}e-3]").join(",")}]]")
+    monuments.push(monument("[{x - gap}e-3,{y}e-3]"))
+  }
+
+  properties = "\"name\":\"A\",\"allow\":\"{allowance}\""
+  [shape(properties, "MultiPolygon", "[{parts.join(",")}]")] + monuments
+}
+
+fn total_area(plan: Plan) -> i128 { plan.parcels.sum(parcel => model_area(plan, parcel)) }
+
+test "neither joining nor rounding changes a whole holding by more than its allow" (seed: u32) {
+  var rng = random.new(seed)
+  allowance: Tolerance = if rng.below(4) == 0 {
+    :percent(SixPlaces.units(rng.below(30_000)))
+  } else {
+    :square_meters(SixPlaces.units(rng.below(2_000_000)))
+  }
+
+  drawing = geojson.read(collection(holding(allowance, 1 + rng.below(7), edit rng)), "name")
+  rules = Rules { snap: 10, tolerance: :percent(100), is_in_meters: false }
+  imported = to_survey(drawing, rules) catch Refusal(refusal) {
+    expect refusal.reasons.all(reason => reason.contains("joining would change its area"))
+    return
+  }
+
+  surveyed = survey.parse(imported.text)
+  map = packing.pack(surveyed, Limits { tolerance: :percent(100), max_shift: 500 })
+  (drawn, joined) = (total_area(drawing.plan), total_area(surveyed.plan))
+  rounded = total_area(packed.decode(map.bytes))
+  expect (joined - drawn).abs() <= allowance.allowed_error(drawn)
+  expect (rounded - joined).abs() <= allowance.allowed_error(joined)
 }
