@@ -21,6 +21,7 @@
 15. Thinning alone never changes a parcel's shape or area.
 16. Without `--thin`, every map and statement is byte for byte as it was before that option.
 17. Without `--meters`, a file that names a projection other than UTM never gets a survey.
+18. Neither joining nor rounding changes a MultiPolygon's parts, taken together, by more than its `allow`.
 
 ## Other rules
 - In a survey, a coordinate that isn't a whole number of millimeters is refused, and never rounded. One beyond a million kilometers is refused by `import` too, which keeps the arithmetic exact. Trailing zeros and exponents are accepted, as in 1.2300 and 4.1e6.

@@ -4,7 +4,7 @@ import scan
 import unicode
 import ./geometry { Coordinate, Meters, Point, max_coordinate }
 import ./plan { Corner, Parcel, Plan, Ring, can_draw }
-import ./tolerance { Tolerance }
+import ./tolerance { SixPlaces, Tolerance }
 
 // A file's parcels and monuments, as far as they can be read. Each position is a corner of its own,
 // in the file's order, and rings run whichever way they were drawn.
@@ -15,7 +15,7 @@ pub data Drawing {
   projections: Set<Text?> = Set(),  // Each crs's name, or none if it doesn't give exactly one.
 }
 
-pub data Origin { feature: Feature, allowance: Allowance? }
+pub data Origin { feature: Feature, allowance: Allowance? }  // It's this part's portion.
 pub data Feature { number: Size, name: Text? }
 pub data Allowance { written: Text, tolerance: Tolerance }
 
@@ -91,7 +91,7 @@ fn Drawing.read_feature(edit self, node: json.Node, name_property: Str, edit fea
     })
   }
 
-  allowance = read_allowance(properties) catch e {
+  allowance = read_allowance(properties)?.portion(parts.size) catch e {
     @note(feature, e)
     none
   }
@@ -128,6 +128,21 @@ fn read_allowance(properties: json.Node) -> Allowance? {
   }
 
   fail Unreadable { reason: "its allow {Tolerance.misfit}" }
+}
+
+// Returns what each of a feature's parts is allowed. A percentage already scales with the part.
+fn Allowance.portion(self, part_count: Size) -> Allowance {
+  require part_count >= 1
+  claim match @tolerance {
+    :percent(_) => result == self
+    :square_meters(whole) => result.tolerance is :square_meters(part)
+      and part_count * part.units <= whole.units < part_count * (part.units + 1)
+  }
+
+  if part_count == 1 { return self }
+  :square_meters(whole) = @tolerance else return self
+  part = SixPlaces.units(whole.units / part_count)
+  Allowance { written: "{part}m2", tolerance: :square_meters(part) }
 }
 
 fn Drawing.read_rings(edit self, polygon: json.Node) -> List<Ring> {

@@ -60,7 +60,7 @@ test "parts, holes, monuments and allowances are read, and the rest is ignored" 
     == [Corner { at: Point { x: 5000, y: 6000 }, is_fixed: true }]
   expect drawing.origins.map(origin => origin.feature.number) == [1, 1, 3]
 
-  own = Allowance { written: "0.50m2", tolerance: :square_meters(0.5) }
+  own = Allowance { written: "0.250000m2", tolerance: :square_meters(0.25) }
   expect drawing.origins.map(origin => origin.allowance) == [own, own, none]
 }
 

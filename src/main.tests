@@ -545,9 +545,9 @@ test "import reads parts, holes, names and allowances" with scenarios {
         corner 10 60.000 0.000
         parcel 17 (1): 1 2 3 4
         hole 5 6 7
-        allow 0.50m2
+        allow 0.250000m2
         parcel 17 (2): 8 9 10
-        allow 0.50m2
+        allow 0.250000m2
         parcel Well: 7 5 6
 
         """,
@@ -750,6 +750,46 @@ test "a holding in four parts loses no more than its allow" with scenarios {
     changes = rows.map(row => row.split(',').get(3)?.to_float() else panic("it's a number"))
     expect changes.size == 4 and changes.sum().abs() <= 0.5
     expect imported.count("\nallow 0.125000m2\n") == 4
+  })
+}
+
+test "parts divide an allow in m2, and keep any other as it's written" with scenarios {
+  (allow, part_count, portion) = each(
+    ("0.5m2", 3, "0.166666m2"),
+    ("4m2", 2, "2.000000m2"),
+    ("0.000001m2", 2, "0.000000m2"),
+    ("9223372036854.775807m2", 2, "4611686018427.387903m2"),
+    ("0.05%", 2, "0.05%"),
+    ("0.50m2", 1, "0.50m2"),
+  )
+  parts = [1000, 1020, 1040][..part_count].map(x => "[[[{x},1000],[{x + 10},1000],[{x},1010]]]")
+  amina = shape("\"name\":\"Amina\",\"allow\":\"{allow}\"", "MultiPolygon", "[{parts.join(",")}]")
+  with_tool(() => {
+    imported = run_import_in(named_crs("urn:ogc:def:crs:EPSG::21037"), [amina], "--meters").stdout
+    expect imported.count("\nallow {portion}\n") == part_count
+    write_file("s", imported)
+    expect run_command("pack s -o map").exit_code == 0
+  })
+}
+
+test "joining is held to a part's portion of an allow, but to all of --tolerance" with scenarios {
+  parts = "[[{north_ring}],[[[2000,2000],[2010,2000],[2000,2010]]]]"
+  north = each(`"0.299999m2"`, `"0.3m2"`, "null")
+  features = [
+    shape(`"name":"North","allow":` + north, "MultiPolygon", parts),
+    polygon("West", west_ring),
+    polygon("East", east_ring),
+  ]
+  with_tool(() => {
+    run = run_import(features, "--tolerance 0.15m2")
+    if north == `"0.299999m2"` {
+      expect run == import_refusal([
+        "parcel North (1): joining would change its area by -0.1500000 m2, "
+          + "and only 0.1499990 m2 is allowed",
+      ])
+    } else {
+      expect run.exit_code == 0
+    }
   })
 }
 
