@@ -793,6 +793,27 @@ test "joining is held to a part's portion of an allow, but to all of --tolerance
   })
 }
 
+test "a plot whose ALLOW is 0m2 keeps its area" with scenarios {
+  rings = "[[[1000.3,1000.3],[1100.1,1000.3],[1100.1,1100.7],[1000.3,1100.7],[1000.3,1000.3]]]"
+  feature = shape(`"NAME":"Garden","ALLOW":"0m2"`, "Polygon", rings)
+  with_tool(() => {
+    imported = run_import_in(named_crs("urn:ogc:def:crs:EPSG::32737"), [feature], "--name NAME")
+    write_file("s", imported.stdout)
+    expect run_command("pack s -o map").stdout
+      == "{heading}Garden,10019.9200000,10019.9200000,0.0000000,0.0000000\n"
+    expect imported.stdout.ends_with("parcel Garden: 1 2 3 4\nallow 0m2\n")
+    expect run_import([feature])
+      == import_refusal(["feature 1: it needs text or a number as its property name"])
+  })
+}
+
+test "import refuses a parcel that has allow in two spellings" with scenarios {
+  feature = shape(`"name":"Garden","allow":null,"Allow":"1m2"`, "Polygon", "[{north_ring}]")
+  with_tool(() => {
+    expect run_import([feature]) == import_refusal(["feature 1 (Garden): it gives allow twice"])
+  })
+}
+
 test "by default, joining may change an area by 0.1%" with scenarios {
   (width, exit_code) = each(("5", 0), ("4.999", 1))
   square = polygon("A", "[[0,0],[{width},0],[{width},500],[0,500]]")
