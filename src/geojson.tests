@@ -64,6 +64,27 @@ test "parts, holes, monuments and allowances are read, and the rest is ignored" 
   expect drawing.origins.map(origin => origin.allowance) == [own, own, none]
 }
 
+// Each bit says whether one letter is a capital.
+fn allow_spelled(bits: Int) -> Text {
+  List.filled_by(5, i => ["allow", "ALLOW"][(bits >> i) & 1][i..i + 1]).join("")
+}
+
+test "allow is read in every mix of capitals, and only once" {
+  (first, second) = (allow_spelled(each(0..32)), allow_spelled(each(0..32)))
+  given = "\"name\":\"A\",\"allowed\":1,\"{first}\":\"2m2\""
+  twice = "{given},\"{second}\":null"
+  text = collection([
+    shape(given, "Polygon", "[{triangle}]"),
+    shape(twice, "Polygon", "[{triangle}]"),
+    shape("\"{second}\":null,{given}", "Polygon", "[{triangle}]"),
+    shape(twice, "Point", "[5,6]"),
+  ])
+  drawing = read(text, "name")
+  expect drawing.origins[0].allowance == Allowance { written: "2m2", tolerance: :square_meters(2) }
+  expect drawing.flaws.map(flaw => "{flaw.feature.number}: {flaw.reason}")
+    == ["2: it gives allow twice", "3: it gives allow twice"]
+}
+
 test "each flaw is noted with its feature" {
   (named, rings) = (`"name":"A"`, "[{triangle}]")
   no_name = "it needs text or a number as its property name"
