@@ -121,7 +121,7 @@ fn read_name(node: json.Node) -> Text? {
 }
 
 fn read_allowance(properties: json.Node) -> Allowance? {
-  node = member(properties, "allow")
+  node = member(properties, "allow", ignores_case: true)
   if not node.has_value() { return none }
   if node.as_text() is some(text) and Tolerance.read(unicode.trim(text)) is some(tolerance) {
     return Allowance { written: unicode.trim(text), tolerance }
@@ -194,11 +194,16 @@ fn bounded_exponent(written: Str, bound: Int) -> Int {
 fn digit_at(digits: Str, index: Int) -> Int { Int(digits.get(index) else '0') - '0' }
 
 // Fails if it's given twice, since mapping programs don't agree on which one counts.
-fn member(object: json.Node, name: Str) -> json.Node {
-  var count = 0
-  for each in object.as_object() else json.no_members { count += Int(each.name == name) }
-  if count > 1 { fail Unreadable { reason: "it gives {name} twice" } }
-  object.at(name)
+fn member(object: json.Node, name: Str, ignores_case: Bool = false) -> json.Node {
+  var found: json.Node? = none
+  for each in object.as_object() else json.no_members {
+    matches = if ignores_case { each.name.equals_no_case_ascii(name) } else { each.name == name }
+    if not matches { continue }
+    if found is not none { fail Unreadable { reason: "it gives {name} twice" } }
+    found = each.value
+  }
+
+  found else object.at(name)  // This is a missing value.
 }
 
 fn list(node: json.Node, items: Str) -> List<json.Node> {
