@@ -33,6 +33,9 @@ pub fn to_survey(drawing: Drawing, rules: Rules) -> Imported fails Refusal {
 
   claim if succeeds { result.text == write(result.joined, result.changes, drawing) }
 
+  // Joining is slow if the snap spans much of the drawing, as it does in degrees.
+  claim before joining.join(_, _) { rules.is_in_meters or faults.seems_in_meters(drawing) }
+
   // This comes first, since whether a name can be used depends on how many corners there are.
   joined = joining.join(drawing.plan, rules.snap)
   check_features(drawing, joined.corners.size, rules)
