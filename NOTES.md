@@ -42,6 +42,7 @@
 - `--out` is checked before the survey's lines are, and again just before the map is saved. `/dev/stdout` and `/dev/fd/3` are links, so they're refused when they lead to an ordinary file that isn't a map.
 - `--snap` is in whole millimeters, as `--max-shift` is.
 - `import` judges whether a file is in degrees by its rounded coordinates, monuments included. If some features can't be read, it lists them, and judges by the positions that it could read.
+- A file that's refused for degrees or for its `crs` isn't joined, so `--snap` changes neither the messages nor the time. Its names are judged as if each distinct position were a corner.
 - A zone's name has to be spelled exactly, as text. A `crs` that's given twice is refused, unless there's `--meters`. The message about the `crs` comes after those about features, and is for the first one that isn't a zone.
 - A GeoJSON ring needn't be closed. Its closing position is dropped before joining, so it can't become a different corner from the first.
 - A corner doesn't join a side that two rings share if either of them lists it.

@@ -36,9 +36,16 @@ pub fn to_survey(drawing: Drawing, rules: Rules) -> Imported fails Refusal {
   // Joining is slow if the snap spans much of the drawing, as it does in degrees.
   claim before joining.join(_, _) { rules.is_in_meters or faults.seems_in_meters(drawing) }
 
-  // This comes first, since whether a name can be used depends on how many corners there are.
+  // Whether a name can be used depends on how many corners there are. Without joining, each
+  // distinct position counts as one.
+  if not rules.is_in_meters and faults.of_units(drawing) is some(wrong_units) {
+    positions = Set.of(drawing.plan.corners.map(corner => corner.at))
+    fail Refusal { reasons: feature_faults(drawing, positions.size) + [wrong_units] }
+  }
+
   joined = joining.join(drawing.plan, rules.snap)
-  check_features(drawing, joined.corners.size, rules)
+  reasons = feature_faults(drawing, joined.corners.size)
+  if not reasons.is_empty() { fail Refusal { reasons } }
   changes = check_parcels(drawing, joined, rules)
   text = write(joined, changes, drawing)
 
@@ -80,15 +87,12 @@ spec fn land_within(corners: [Corner], rings: [Ring]) -> Int {
   if rings.size == 1 { inside } else { land_within(corners, rings[..rings.size - 1]) - inside }
 }
 
-fn check_features(drawing: Drawing, corner_count: Size, rules: Rules) {
-  claim if succeeds { drawing.flaws.is_empty() }
-  claim if succeeds { rules.is_in_meters or faults.seems_in_meters(drawing) }
+fn feature_faults(drawing: Drawing, corner_count: Size) -> List<Text> {
+  claim if result.is_empty() { drawing.flaws.is_empty() }
 
   var reasons = faults.of_features(drawing, corner_count)
   if reasons.is_empty() and drawing.plan.parcels.is_empty() { reasons.push("it has no parcels") }
-  if not rules.is_in_meters and faults.of_units(drawing) is some(reason) { reasons.push(reason) }
-
-  if not reasons.is_empty() { fail Refusal { reasons } }
+  reasons
 }
 
 // Returns how much area each parcel gained.

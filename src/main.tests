@@ -628,6 +628,14 @@ test "import refuses degrees" with scenarios {
       == import_refusal([in_degrees])
     expect run_import([farm, "null"])
       == import_refusal(["feature 2: it has no geometry", in_degrees])
+    expect run_import([monument("[36,-1]")]) == import_refusal(["it has no parcels", in_degrees])
+    expect run_import([farm.replace("Farm", "A: 1 4")]) == import_refusal([in_degrees])
+    expect run_import([farm.replace("Farm", "A: 1 2 3 #")], "--snap 1") == import_refusal([
+      "feature 1 (A: 1 2 3 #): in a survey, this name would be taken for a parcel with a comment "
+        + "after it",
+      in_degrees,
+    ])
+
     expect run_import([farm], "--meters").exit_code == 0
     for beyond in ["[-180.001,0]", "[180.001,0]", "[0,-90.001]", "[0,90.001]"] {
       expect run_import([farm, monument(beyond)]).exit_code == 0
