@@ -15,7 +15,8 @@ pub data Drawing {
   projections: Set<Text?> = Set(),  // Each crs's name, or none if it doesn't give exactly one.
 }
 
-pub data Origin { feature: Feature, allowance: Allowance? }  // It's this part's portion.
+// The allowance is this parcel's portion of its feature's.
+pub data Origin { feature: Feature, allowance: Allowance? }
 pub data Feature { number: Size, name: Text? }
 pub data Allowance { written: Text, tolerance: Tolerance }
 
