@@ -1,4 +1,4 @@
-import ./features { collection, shape }
+import ./feature_helpers { collection, shape }
 
 const triangle = "[[0,0],[4,0],[0,3],[0,0]]"
 

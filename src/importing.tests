@@ -1,13 +1,13 @@
 import random
 import ./audit { Limits }
-import ./features { collection, monument, named_crs, polygon, shape, with_crs }
+import ./feature_helpers { collection, monument, named_crs, polygon, shape, with_crs }
 import ./geojson
 import ./joining_model
 import ./model
 import ./packed
 import ./plan { Ring }
 import ./tolerance { SixPlaces }
-import ./villages
+import ./village_helpers
 
 fn reasons_for(features: [Text]) -> List<Text> {
   rules = Rules { snap: 10, tolerance: :percent(0.1), is_in_meters: true }
@@ -260,7 +260,7 @@ test "staggered plots are joined with no gaps" (seed: u32) {
 }
 
 test "a map that's exported and imported with no snap is the same" (seed: u32) {
-  plan = villages.tangle([30, 20_000, 1_000_000_000_000][seed % 3], seed).plan
+  plan = village_helpers.tangle([30, 20_000, 1_000_000_000_000][seed % 3], seed).plan
   rules = Rules { snap: 0, tolerance: :percent(0), is_in_meters: true }
   imported = to_survey(geojson.read(geojson.format(plan), "name"), rules)
   expect survey.parse(imported.text).plan == plan

@@ -1,7 +1,7 @@
 import random
 import ./model
 import ./survey
-import ./villages
+import ./village_helpers
 
 // Corner xy is at (x, y), for x and y from 0 to 5.
 fn lattice() -> Text {
@@ -72,7 +72,7 @@ test "a monument is found in a parcel, in a hole, on an island or outside" {
 
 // On so small a tangle, many of the points are in line with a corner.
 test "locating every free point agrees with trying every side" (seed: u32) {
-  plan = villages.tangle(12, seed).plan
+  plan = village_helpers.tangle(12, seed).plan
   points = List.filled_by(14 * 14, i => Point { x: i / 14 - 7, y: i % 14 - 7 })
   free = points.filter(point => not model.is_on_boundary(plan, point))
   for i, owner in locate(plan, free.map(at => Corner { at })) {

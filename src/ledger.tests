@@ -1,6 +1,6 @@
 import ./model
 import ./survey
-import ./villages
+import ./village_helpers
 
 // Makes the moves, and after each one compares the ledger with areas that are worked out afresh.
 fn check_moves(surveyed: Plan, moves: [(u8, i8, i8)]) {
@@ -30,7 +30,7 @@ fn check_moves(surveyed: Plan, moves: [(u8, i8, i8)]) {
 }
 
 test "errors stay exact, and levers predict them" (seed: u32, moves: List<(u8, i8, i8)>) {
-  check_moves(villages.tangle(5000, seed).plan, moves)
+  check_moves(village_helpers.tangle(5000, seed).plan, moves)
 }
 
 test "a corner that's on both an outline and its hole has one lever" {

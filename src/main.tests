@@ -4,10 +4,10 @@ import server/scenarios {
   CommandResult, check_all_or_nothing, check_concurrent, main_host, read_file, read_file_bytes,
   run_command, write_file,
 }
-import ./features { collection, monument, named_crs, polygon, shape, with_crs }
+import ./feature_helpers { collection, monument, named_crs, polygon, shape, with_crs }
 import ./geometry { Point }
 import ./model
-import ./villages
+import ./village_helpers
 
 const two_fields = """
   corner a 0 0 fixed
@@ -84,7 +84,7 @@ test "--tolerance is the allowance of each parcel that has none of its own" with
 test "corners move nearly as far as --max-shift allows, and no farther" with scenarios {
   (option, limit) =
     each(("", 500), ("--max-shift 0.02", 20), ("--max-shift 0.3", 300), ("--max-shift 2", 2000))
-  plan = villages.fields(12, 50_000, 1).plan
+  plan = village_helpers.fields(12, 50_000, 1).plan
   with_tool(() => {
     write_file("in", survey.format(plan))
     expect run_command("pack in -o map --tolerance 1% {option}").exit_code == 0

@@ -6,7 +6,7 @@ import ./plan { Plan }
 import ./survey { parse }
 import ./tolerance { Tolerance }
 import ./viewer
-import ./villages
+import ./village_helpers
 
 // Checks the saved map and the rounded one by the slow model, and returns the rounded plan. So the
 // search is tested even on a survey whose exact map is saved.
@@ -65,19 +65,23 @@ const tolerances: List<Tolerance> = [
 ]
 
 test "every tangle gets a map that keeps the promises" (seed: u32, choice: u8, shift: Distance) {
-  survey = villages.tangle([30, 5000, 300_000, 2 * max_coordinate][seed % 4], seed)
+  survey = village_helpers.tangle([30, 5000, 300_000, 2 * max_coordinate][seed % 4], seed)
   for max_shift in [shift, 500] {
     _ = pack_and_check(survey, tolerances[Int(choice) % tolerances.size], max_shift)
   }
 }
 
 test "so do fields, at any tolerance" (seed: u32, tolerance: Tolerance, shift: u16) {
-  _ = pack_and_check(villages.fields(4, [10, 1000, 50_000][seed % 3], seed), tolerance, shift)
+  _ = pack_and_check(
+    village_helpers.fields(4, [10, 1000, 50_000][seed % 3], seed),
+    tolerance,
+    shift,
+  )
 }
 
 // On so small a tangle, a spare corner often lands on a corner or a side.
 test "a corner that no parcel lists is refused just if it's a monument on a boundary" (seed: u32) {
-  plan = villages.tangle(12, seed).plan
+  plan = village_helpers.tangle(12, seed).plan
   var rng = random.new(seed)
   for _ in 0..20 {
     at = Point { x: rng.below(14) - 7, y: rng.below(14) - 7 }
@@ -115,21 +119,24 @@ fn spare_corners(plan: Plan, mark: Str, seed: Int) -> Text {
 
 test "a monument stays on its own land, however near a boundary it stands" (seed: u32) {
   span = [30, 5000, 300_000, 2 * max_coordinate][seed % 4]
-  for plan in [villages.tangle(span, seed).plan, villages.fields(3, 50_000, seed).plan] {
+  for plan in [
+    village_helpers.tangle(span, seed).plan,
+    village_helpers.fields(3, 50_000, seed).plan,
+  ] {
     read = parse(spare_corners(plan, "fixed", seed) + survey.format(plan))
     for max_shift in [500, 20_000] { _ = pack_and_check(read, :percent(100), max_shift) }
   }
 }
 
 test "unused corners that aren't monuments restrict nothing" (seed: u32) {
-  village = villages.fields(3, 50_000, seed)
+  village = village_helpers.fields(3, 50_000, seed)
   read = parse(spare_corners(village.plan, "", seed) + survey.format(village.plan))
   limits = Limits { tolerance: :percent(1), max_shift: 500 }
   expect pack(read, limits) == pack(village, limits)
 }
 
 test "a monument only holds back the ends of the side that it's near" {
-  village = villages.fields(6, 50_000, 1)
+  village = village_helpers.fields(6, 50_000, 1)
   (from, to) = (village.plan.corners[1].at, village.plan.corners[2].at)
   (x, y) = (Meters.units((from.x + to.x) / 2 + 2), Meters.units((from.y + to.y) / 2))
   read = parse("corner stone {x} {y} fixed\n" + survey.format(village.plan))
@@ -139,7 +146,7 @@ test "a monument only holds back the ends of the side that it's near" {
 }
 
 test "a thinned map keeps the promises made to the whole survey" (seed: u32, choice: u8) {
-  plan = villages.pegged([6, 12, 5000, 300_000, max_coordinate / 3][seed % 5], seed).plan
+  plan = village_helpers.pegged([6, 12, 5000, 300_000, max_coordinate / 3][seed % 5], seed).plan
   spares = spare_corners(plan, "fixed", seed)
   surveyed = parse(spares + survey.format(plan))
   without_pegs = parse(spares + survey.format(model.strike_pegs(plan)))
@@ -180,7 +187,7 @@ fn block(size: Int, width: Int, depth: Int) -> Survey {
 test "the rounded map is saved just if it's smaller than the exact one" (seed: u32, shift: u16) {
   var rng = random.new(seed)
   plots = block(1 + rng.below(5), 1 + rng.below(40), 1 + rng.below(40))
-  for survey in [plots, villages.tangle([30, 5000][seed % 2], seed)] {
+  for survey in [plots, village_helpers.tangle([30, 5000][seed % 2], seed)] {
     exact = pack(survey, Limits { tolerance: :percent(0), max_shift: 0 }).bytes
     expect viewer.read(exact) == survey.plan
     for max_shift in [shift, 500] {
@@ -208,7 +215,7 @@ test "the largest parcel stays in range" {
 }
 
 test "corners that are chosen together can use a grid on which the nearest points fail" {
-  survey = villages.fields(12, 50_000, 1)
+  survey = village_helpers.fields(12, 50_000, 1)
   var nearest = copy survey.plan
   for edit corner in nearest.corners {
     if corner.is_fixed { continue }
@@ -221,7 +228,7 @@ test "corners that are chosen together can use a grid on which the nearest point
 }
 
 test "one parcel that allows no error doesn't make the whole map fine" {
-  var survey = villages.fields(12, 50_000, 2)
+  var survey = village_helpers.fields(12, 50_000, 2)
   survey.tolerances[70] = :percent(0)
   decoded = pack_and_check(survey, :percent(0.1), 500)
   expect model.area(decoded, 70) == model.area(survey.plan, 70)

@@ -2,7 +2,7 @@ import random
 import ./geometry { Point, max_coordinate }
 import ./model
 import ./survey
-import ./villages
+import ./village_helpers
 
 test "a corner near another's side holds back itself and both ends of that side" {
   read = survey.parse("""
@@ -56,7 +56,12 @@ fn keeps_every_gap(plan: Plan, reach: [Distance]) -> Bool {
 }
 
 test "each reach is under half of every gap, and not needlessly short" (seed: u32, shift: u16) {
-  read = if seed % 2 == 0 { villages.tangle(20_000, seed) } else { villages.fields(6, 900, seed) }
+  read = if seed % 2 == 0 {
+    village_helpers.tangle(20_000, seed)
+  } else {
+    village_helpers.fields(6, 900, seed)
+  }
+
   plan = read.plan
   var reach = reaches(plan, [], shift)
   expect keeps_every_gap(plan, reach)
@@ -72,7 +77,7 @@ test "each reach is under half of every gap, and not needlessly short" (seed: u3
 
 test "the layout stays sound wherever the corners go" (seed: u32) {
   span = [30, 20_000, max_coordinate / 2][seed % 3]
-  plan = villages.tangle(span, seed).plan
+  plan = village_helpers.tangle(span, seed).plan
   reach = reaches(plan, [], span)
   var rng = random.new(seed), moved = copy plan
   for _ in 0..5 {

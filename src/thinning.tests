@@ -1,6 +1,6 @@
 import ./geometry { max_coordinate }
 import ./model
-import ./villages
+import ./village_helpers
 
 // Returns the corners' names for each ring that thinning leaves.
 fn thinned_rings(text: Str) -> List<Text> {
@@ -49,7 +49,7 @@ test "a corner where another ring turns stays in every ring" {
 }
 
 test "thinning agrees with the slow model, and keeps every area and neighbor" (seed: u32) {
-  surveyed = villages.pegged([6, 12, 5000, max_coordinate / 3][seed % 4], seed)
+  surveyed = village_helpers.pegged([6, 12, 5000, max_coordinate / 3][seed % 4], seed)
   thinned = thin(surveyed).plan
   expect thinned == survey.parse(survey.format(model.strike_pegs(surveyed.plan))).plan
   expect model.is_sound(thinned) and model.neighbors(thinned) == model.neighbors(surveyed.plan)

@@ -1,4 +1,4 @@
-// GeoJSON for tests.
+// Helpers that write GeoJSON for tests.
 
 pub fn collection(features: [Text]) -> Text {
   `{"type":"FeatureCollection","features":[` + "\n{features.join(",\n")}\n]}\n"

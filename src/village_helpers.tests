@@ -1,4 +1,4 @@
-// Sound surveys for tests.
+// Helpers that make sound surveys for tests.
 import random
 import ./geometry { Meters, Point }
 import ./model
