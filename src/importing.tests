@@ -9,13 +9,27 @@ import ./plan { Ring }
 import ./tolerance { SixPlaces }
 import ./village_helpers
 
-fn reasons_for(features: [Text]) -> List<Text> {
-  rules = Rules { snap: 10, tolerance: :percent(0.1), is_in_meters: true }
-  _ = to_survey(geojson.read(collection(features), "name"), rules) catch Refusal(refusal) {
-    return refusal.reasons
+type Outcome = accepted(Text) | refused(List<Text>)
+
+// Returns the survey's text, or the messages for refusing it.
+fn attempt(
+  drawing: Drawing,
+  snap: Snap = 10,
+  tolerance: Tolerance = :percent(0.1),
+  is_in_meters: Bool = true,
+) -> Outcome {
+  imported = to_survey(drawing, Rules { snap, tolerance, is_in_meters }) catch refusal {
+    return :refused(refusal.reasons)
   }
 
-  []
+  :accepted(imported.text)
+}
+
+fn drawing_in(file: Str) -> Drawing { geojson.read(file, "name") }
+
+fn drawing_of(plan: Plan) -> Drawing {
+  origin = geojson.Origin { feature: geojson.Feature { number: 1, name: none }, allowance: none }
+  Drawing { plan, origins: List.filled(plan.parcels.size, origin) }
 }
 
 const square = "[[0,0],[20,0],[20,20],[0,20]]"
@@ -32,7 +46,7 @@ test "every parcel that joining spoils is listed, before any overlap" {
     polygon("Hollow", "[[111,1],[112,1],[111,2]],[[110,0],[120,0],[110,10]]"),
     polygon("Strip", "[[-1,0],[-0.01,0],[-0.01,20],[-1,20]]"),
   ]
-  expect reasons_for(features) == [
+  expect attempt(drawing_in(collection(features))) == :refused([
     "parcel Speck: a ring collapses to fewer than three corners near (30.000, 0.000)",
     "parcel Pinhole: a ring collapses to fewer than three corners near (41.000, 1.000)",
     "parcel Line: a ring collapses to no area near (60.000, 0.000)",
@@ -40,7 +54,7 @@ test "every parcel that joining spoils is listed, before any overlap" {
     "parcel Bow: a ring crosses itself near (95.000, 5.000)",
     "parcel Hollow: its holes leave it no area",
     "parcel Strip: joining would change its area by 0.2000000 m2, and only 0.0198000 m2 is allowed",
-  ]
+  ])
 }
 
 test "what pack would refuse is named by its parcels and a position" {
@@ -59,19 +73,15 @@ test "what pack would refuse is named by its parcels and a position" {
     ),
   ]
   for (rings, reason) in cases {
-    expect reasons_for([polygon("A", square), polygon("B", rings)]) == [reason]
+    file = collection([polygon("A", square), polygon("B", rings)])
+    expect attempt(drawing_in(file)) == :refused([reason])
   }
 }
 
 test "a crossing is found between sides as long as the world" {
   bow = polygon("A", "[[-1e9,-1e9],[1e9,1e9],[1e9,-1e9],[-1e9,1e9]]")
-  expect reasons_for([bow]) == ["parcel A: a ring crosses itself near (0.000, 0.000)"]
-}
-
-fn gets_survey(file: Str, is_in_meters: Bool) -> Bool {
-  rules = Rules { snap: 10, tolerance: :percent(0.1), is_in_meters }
-  _ = to_survey(geojson.read(file, "name"), rules) catch Refusal(_) { return false }
-  true
+  expect attempt(drawing_in(collection([bow])))
+    == :refused(["parcel A: a ring crosses itself near (0.000, 0.000)"])
 }
 
 const far_triangle = "[[1000,1000],[1040,1000],[1000,1030]]"
@@ -88,8 +98,8 @@ fn expect_trust(crs: Str, is_trusted: Bool) {
   ]
   in_utm = inner.map(file => with_crs(named_crs("EPSG:32737"), file))
   for file in inner + in_utm + [with_crs(crs, collection([plot, point]))] {
-    expect gets_survey(file, is_in_meters: false) == is_trusted
-    expect gets_survey(file, is_in_meters: true)
+    expect (attempt(drawing_in(file), is_in_meters: false) is :accepted(_)) == is_trusted
+    expect attempt(drawing_in(file), is_in_meters: true) is :accepted(_)
   }
 }
 
@@ -149,7 +159,7 @@ test "a crs that doesn't give just one name gets no survey, unless it's null" {
 
   // This is only a property that's called crs.
   plot = shape(`"name":"A","crs":` + mercator, "Polygon", "[{far_triangle}]")
-  expect gets_survey(collection([plot]), is_in_meters: false)
+  expect attempt(drawing_in(collection([plot])), is_in_meters: false) is :accepted(_)
 }
 
 // Returns a parcel's area by the model, whichever way its rings run.
@@ -199,13 +209,6 @@ fn model_accepts(drawn: Plan, snap: Int) -> Bool {
     })
 }
 
-fn import_plan(drawn: Plan, snap: Snap) -> Text? {
-  origin = geojson.Origin { feature: geojson.Feature { number: 1, name: none }, allowance: none }
-  drawing = Drawing { plan: drawn, origins: List.filled(drawn.parcels.size, origin) }
-  rules = Rules { snap, tolerance: :percent(10), is_in_meters: true }
-  to_survey(drawing, rules).text catch Refusal(_) { none }
-}
-
 test "a drawing is accepted just if the model accepts it, and then comes to no harm" (seed: u32) {
   (spacing, jitter, snap) = [(3, 0, 0), (30, 3, 5), (5000, 12, 10), (9000, 900, 1000)][seed % 4]
   scribbles = List.filled_by(6, i => joining_model.scribble(spacing, jitter, 6 * Int(seed) + i))
@@ -221,9 +224,10 @@ test "a drawing is accepted just if the model accepts it, and then comes to no h
       }
 
       drawn.parcels.push(Parcel { name: "{drawn.parcels.size}", rings })
-      printed = import_plan(drawn, snap)
-      expect (printed is not none) == model_accepts(drawn, snap)
-      expect_no_harm(drawn, snap, printed else continue)
+      outcome = attempt(drawing_of(drawn), snap, :percent(10))
+      expect (outcome is :accepted(_)) == model_accepts(drawn, snap)
+      :accepted(text) = outcome else continue
+      expect_no_harm(drawn, snap, text)
       kept = drawn
     }
   }
@@ -249,7 +253,7 @@ fn staggered(size: Int, seed: Int) -> Plan {
 
 test "staggered plots are joined with no gaps" (seed: u32) {
   drawn = staggered(4, seed)
-  text = import_plan(drawn, 10) else panic("they can be joined")
+  :accepted(text) = attempt(drawing_of(drawn), 10, :percent(10)) else panic("they can be joined")
   expect_no_harm(drawn, 10, text)
 
   // The sides that have no neighbor are those around the outside.
@@ -261,9 +265,8 @@ test "staggered plots are joined with no gaps" (seed: u32) {
 
 test "a map that's exported and imported with no snap is the same" (seed: u32) {
   plan = village_helpers.tangle([30, 20_000, 1_000_000_000_000][seed % 3], seed).plan
-  rules = Rules { snap: 0, tolerance: :percent(0), is_in_meters: true }
-  imported = to_survey(geojson.read(geojson.format(plan), "name"), rules)
-  expect survey.parse(imported.text).plan == plan
+  outcome = attempt(drawing_in(geojson.format(plan)), snap: 0, tolerance: :percent(0))
+  expect outcome is :accepted(text) and survey.parse(text).plan == plan
 }
 
 // Returns the features for a holding whose parts are alike, so that their errors add up. Each has a
@@ -292,14 +295,15 @@ test "neither joining nor rounding changes a whole holding by more than its allo
     :square_meters(SixPlaces.units(rng.below(2_000_000)))
   }
 
-  drawing = geojson.read(collection(holding(allowance, 1 + rng.below(7), edit rng)), "name")
-  rules = Rules { snap: 10, tolerance: :percent(100), is_in_meters: false }
-  imported = to_survey(drawing, rules) catch Refusal(refusal) {
-    expect refusal.reasons.all(reason => reason.contains("joining would change its area"))
-    return
+  drawing = drawing_in(collection(holding(allowance, 1 + rng.below(7), edit rng)))
+  surveyed = match attempt(drawing, tolerance: :percent(100), is_in_meters: false) {
+    :accepted(text) => survey.parse(text)
+    :refused(reasons) => {
+      expect reasons.all(reason => reason.contains("joining would change its area"))
+      return
+    }
   }
 
-  surveyed = survey.parse(imported.text)
   map = packing.pack(surveyed, Limits { tolerance: :percent(100), max_shift: 500 })
   (drawn, joined) = (total_area(drawing.plan), total_area(surveyed.plan))
   rounded = total_area(packed.decode(map.bytes))

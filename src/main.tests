@@ -32,12 +32,16 @@ fn with_tool(scene: fn()) {
   scenarios.run(main, autostart: false, files: [("in", two_fields), ("map", old_map)], scene)
 }
 
-fn refusal(exit_code: Int, message: Str) -> CommandResult {
-  CommandResult { exit_code, stderr: "parcel-rounder: {message}\n" }
+// A run that prints nothing but these messages.
+fn refusal(exit_code: Int, messages: [Text]) -> CommandResult {
+  CommandResult {
+    exit_code,
+    stderr: messages.map(message => "parcel-rounder: {message}\n").join(""),
+  }
 }
 
 fn not_a_map(name: Str) -> CommandResult {
-  refusal(2, "{name}: it isn't a map, and --out only replaces a map")
+  refusal(2, ["{name}: it isn't a map, and --out only replaces a map"])
 }
 
 test "with no shift allowed, the map is the survey" with scenarios {
@@ -140,12 +144,13 @@ test "a square that rounding doesn't make smaller is saved exactly" with scenari
 test "a bad survey is refused, and the old map stays" with scenarios {
   with_tool(() => {
     write_file("typo", two_fields + "parcel x: a b z")
-    expect run_command("pack typo -o map") == refusal(1, "typo:11: no earlier line gives corner z")
+    expect run_command("pack typo -o map")
+      == refusal(1, ["typo:11: no earlier line gives corner z"])
     write_file("twice", two_fields + "parcel x: a b c")
     expect run_command("pack twice -o map")
-      == refusal(1, "twice: parcels west and x overlap near corner a")
+      == refusal(1, ["twice: parcels west and x overlap near corner a"])
     write_file("binary", [255])
-    expect run_command("pack binary -o map") == refusal(1, "binary: it isn't UTF-8 text")
+    expect run_command("pack binary -o map") == refusal(1, ["binary: it isn't UTF-8 text"])
     expect read_file("map") == old_map
   })
 }
@@ -161,11 +166,10 @@ test "a name can't swallow a parcel's corners" with scenarios {
   )
   with_tool(() => {
     write_file("s", "{six_corners}{line}\n")
-    expect run_command("pack s -o map") == refusal(
-      1,
+    expect run_command("pack s -o map") == refusal(1, [
       "s:7: this parcel's name has a colon and then two corners, so the line may have a comment "
         + "or a second parcel on it",
-    )
+    ])
     expect read_file("map") == old_map
   })
 }
@@ -183,13 +187,13 @@ test "a monument that's on a boundary has to be listed there" with scenarios {
   with_tool(() => {
     write_file("at_corner", two_fields + "corner stone 39.871 50.207 fixed")
     expect run_command("pack at_corner -o map")
-      == refusal(1, "at_corner: corners c and stone are in the same place")
+      == refusal(1, ["at_corner: corners c and stone are in the same place"])
     write_file("on_side", two_fields + "corner stone 55.339 0.68 fixed")
     expect run_command("pack on_side -o map")
-      == refusal(1, "on_side: corner stone lies on side b-e of parcel east, so list it there too")
+      == refusal(1, ["on_side: corner stone lies on side b-e of parcel east, so list it there too"])
     write_file("twice", two_fields + "corner stone 9 9 fixed\ncorner post 9 9 fixed")
     expect run_command("pack twice -o map")
-      == refusal(1, "twice: corners stone and post are in the same place")
+      == refusal(1, ["twice: corners stone and post are in the same place"])
     expect read_file("map") == old_map
   })
 }
@@ -383,18 +387,18 @@ test "--thin hides no fault, and changes no message" with scenarios {
   )
   with_tool(() => {
     write_file("in", text)
-    expect run_command("pack in -o map {each("", "--thin")}") == refusal(1, "in: {message}")
+    expect run_command("pack in -o map {each("", "--thin")}") == refusal(1, ["in: {message}"])
     expect read_file("map") == old_map
   })
 }
 
 test "other failures have their own messages and exit codes" with scenarios {
   with_tool(() => {
-    expect run_command("unpack in") == refusal(1, "in: it isn't a packed map")
-    expect run_command("pack x -o map") == refusal(2, `"x": no such file or folder`)
-    expect run_command("pack in -o ./in") == refusal(2, "--out would overwrite the survey")
+    expect run_command("unpack in") == refusal(1, ["in: it isn't a packed map"])
+    expect run_command("pack x -o map") == refusal(2, [`"x": no such file or folder`])
+    expect run_command("pack in -o ./in") == refusal(2, ["--out would overwrite the survey"])
     expect read_file("in") == two_fields
-    expect run_command("pack in -o x/map") == refusal(3, `"x/map": no such file or folder`)
+    expect run_command("pack in -o x/map") == refusal(3, [`"x/map": no such file or folder`])
     for options in ["", "-o map --tolerance 1", "-o map --max-shift -1"] {
       expect run_command("pack in {options}").exit_code == 2
     }
@@ -449,7 +453,7 @@ test "a file at --out is replaced just if it can be read and begins with PCL1" (
     } else {
       expect read_file_bytes("out") == contents
       problem = if access == :readable { "out: it isn't a map" } else { `"out": access is denied` }
-      expect run == refusal(2, "{problem}, and --out only replaces a map")
+      expect run == refusal(2, ["{problem}, and --out only replaces a map"])
     }
   })
 }
@@ -486,7 +490,7 @@ test "unpack --geojson prints the parcels and then the monuments" with scenarios
     ]
     expect run_command("unpack s.map --geojson")
       == CommandResult { stdout: lines.join("\n") + "\n" }
-    expect run_command("unpack s.txt --geojson") == refusal(1, "s.txt: it isn't a packed map")
+    expect run_command("unpack s.txt --geojson") == refusal(1, ["s.txt: it isn't a packed map"])
   })
 }
 
@@ -511,16 +515,15 @@ const north_ring = "[[1000,1000],[1100,1020],[1100,1060],[1000,1060],[1000,1000]
 const west_ring = "[[1000,950],[1050,950],[1050,1010.003],[1000,1000],[1000,950]]"
 const east_ring = "[[1050,950],[1100,950],[1100,1020],[1050,1010.003],[1050,950]]"
 
-fn run_import(features: [Text], options: Str = "") -> CommandResult {
-  write_file("v", collection(features))
+// Imports the features from a file called v.
+fn run_import(features: [Text], options: Str = "", crs: Text? = none) -> CommandResult {
+  file = collection(features)
+  write_file("v", if crs is some(given) { with_crs(given, file) } else { file })
   run_command("import v {options}")
 }
 
-fn import_refusal(reasons: [Str]) -> CommandResult {
-  CommandResult {
-    exit_code: 1,
-    stderr: reasons.map(reason => "parcel-rounder: v: {reason}\n").join(""),
-  }
+fn import_refusal(reasons: [Text]) -> CommandResult {
+  refusal(1, reasons.map(reason => "v: {reason}"))
 }
 
 test "import reads parts, holes, names and allowances" with scenarios {
@@ -643,11 +646,6 @@ test "import refuses degrees" with scenarios {
   })
 }
 
-fn run_import_in(crs: Str, features: [Text], options: Str = "") -> CommandResult {
-  write_file("v", with_crs(crs, collection(features)))
-  run_command("import v {options}")
-}
-
 const use_utm = "so project it to UTM, or add --meters if it's on another grid in true meters. "
   + "Web Mercator and feet give wrong areas"
 
@@ -659,11 +657,11 @@ test "import refuses Web Mercator and feet" with scenarios {
   )
   not_utm = "its crs \"{name}\" isn't a UTM zone, {use_utm}"
   with_tool(() => {
-    expect run_import_in(named_crs(name), [square]) == import_refusal([not_utm])
-    expect run_import_in(named_crs(name), [square, "null"])
+    expect run_import([square], crs: named_crs(name)) == import_refusal([not_utm])
+    expect run_import([square, "null"], crs: named_crs(name))
       == import_refusal(["feature 2: it has no geometry", not_utm])
-    expect run_import_in(named_crs(name), [square], "--meters") == run_import([square])
-    expect run_import_in(`{"type":"link"}`, [square])
+    expect run_import([square], "--meters", crs: named_crs(name)) == run_import([square])
+    expect run_import([square], crs: `{"type":"link"}`)
       == import_refusal(["its crs doesn't name exactly one projection, {use_utm}"])
   })
 }
@@ -672,7 +670,7 @@ test "a file in degrees is told so, whatever its crs" with scenarios {
   name = each("urn:ogc:def:crs:OGC:1.3:CRS84", "EPSG:32737")
   farm = polygon("Farm", "[[36.8,-1.3],[36.82,-1.3],[36.82,-1.28],[36.8,-1.28],[36.8,-1.3]]")
   with_tool(() => {
-    expect run_import_in(named_crs(name), [farm], "--snap 0.5") == import_refusal([in_degrees])
+    expect run_import([farm], "--snap 0.5", crs: named_crs(name)) == import_refusal([in_degrees])
   })
 }
 
@@ -773,7 +771,7 @@ test "parts divide an allow in m2, and keep any other as it's written" with scen
   parts = [1000, 1020, 1040][..part_count].map(x => "[[[{x},1000],[{x + 10},1000],[{x},1010]]]")
   amina = shape("\"name\":\"Amina\",\"allow\":\"{allow}\"", "MultiPolygon", "[{parts.join(",")}]")
   with_tool(() => {
-    imported = run_import_in(named_crs("urn:ogc:def:crs:EPSG::21037"), [amina], "--meters").stdout
+    imported = run_import([amina], "--meters", crs: named_crs("urn:ogc:def:crs:EPSG::21037")).stdout
     expect imported.count("\nallow {portion}\n") == part_count
     write_file("s", imported)
     expect run_command("pack s -o map").exit_code == 0
@@ -805,7 +803,7 @@ test "a plot whose ALLOW is 0m2 keeps its area" with scenarios {
   rings = "[[[1000.3,1000.3],[1100.1,1000.3],[1100.1,1100.7],[1000.3,1100.7],[1000.3,1000.3]]]"
   feature = shape(`"NAME":"Garden","ALLOW":"0m2"`, "Polygon", rings)
   with_tool(() => {
-    imported = run_import_in(named_crs("urn:ogc:def:crs:EPSG::32737"), [feature], "--name NAME")
+    imported = run_import([feature], "--name NAME", crs: named_crs("urn:ogc:def:crs:EPSG::32737"))
     write_file("s", imported.stdout)
     expect run_command("pack s -o map").stdout
       == "{heading}Garden,10019.9200000,10019.9200000,0.0000000,0.0000000\n"
@@ -835,7 +833,7 @@ test "import's other failures have their own messages and exit codes" with scena
     expect run_import([monument("[500,500]")]) == import_refusal(["it has no parcels"])
     write_file("v", "[]")
     expect run_command("import v") == import_refusal(["it isn't a GeoJSON FeatureCollection"])
-    expect run_command("import x") == refusal(2, `"x": no such file or folder`)
+    expect run_command("import x") == refusal(2, [`"x": no such file or folder`])
     for options in ["--snap 1.001", "--snap -0.001", "--snap 0.0005", "--tolerance 1", "--name"] {
       expect run_import([polygon("North", north_ring)], options).exit_code == 2
     }
