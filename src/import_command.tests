@@ -158,6 +158,28 @@ test "import refuses Web Mercator and feet" with scenarios {
   })
 }
 
+test "a geometry's crs counts, even in a UTM collection" with scenarios {
+  garden = polygon(
+    "Garden",
+    "[[255000,9856000],[255040,9856000],[255000,9856030],[255000,9856000]]",
+  ).replace("]]]", `]]],"crs":` + named_crs("EPSG:3857"))
+  with_tool(() => {
+    expect run_import([garden], crs: named_crs("EPSG:32737"))
+      == import_refusal(["its crs \"EPSG:3857\" isn't a UTM zone, {use_utm}"])
+  })
+}
+
+test "in a file that's refused for its units, each distinct position is a corner" with scenarios {
+  farm = polygon("Farm: 1 4", "[[36.8,-1.3],[36.82,-1.3],[36.82,-1.28],[36.8,-1.28],[36.8,-1.3]]")
+  with_tool(() => {
+    expect run_import([farm], "--snap 1") == import_refusal([
+      "feature 1 (Farm: 1 4): in a survey, the two numbers after this name's colon would be taken "
+        + "for corners",
+      in_degrees,
+    ])
+  })
+}
+
 test "a file in degrees is told so, whatever its crs" with scenarios {
   name = each("urn:ogc:def:crs:OGC:1.3:CRS84", "EPSG:32737")
   farm = polygon("Farm", "[[36.8,-1.3],[36.82,-1.3],[36.82,-1.28],[36.8,-1.28],[36.8,-1.3]]")
@@ -211,6 +233,24 @@ test "import refuses a name that pack would refuse in its survey" with scenarios
       "feature 1 ({name}): in a survey, the two numbers after this name's colon would be taken "
         + "for corners",
     ])
+  })
+}
+
+test "import reports a name's control characters before its comment" with scenarios {
+  with_tool(() => {
+    expect run_import([polygon(`A: 1 2 3 #\u0007`, north_ring)])
+      == import_refusal([`feature 1 (A: 1 2 3 #\x07): a name can't have control characters`])
+  })
+}
+
+test "import says where two parcels cross" with scenarios {
+  features = [
+    polygon("A", "[[1000,1000],[1020,1000],[1020,1020],[1000,1020],[1000,1000]]"),
+    polygon("B", "[[1010,1005],[1040,1008],[1040,1011],[1010,1005]]"),
+  ]
+  with_tool(() => {
+    expect run_import(features)
+      == import_refusal(["parcel A crosses parcel B near (1020.000, 1006.000)"])
   })
 }
 

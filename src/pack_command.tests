@@ -9,8 +9,42 @@ import ./survey
 import ./tolerance { Tolerance }
 import ./village_helpers
 
+const hamlet: [u8] = embed "../example/hamlet.txt"
+
 const six_corners =
   "corner a 0 0\ncorner b 40 0\ncorner c 40 30\ncorner d 0 30\ncorner e 80 0\ncorner f 80 30\n"
+
+test "the example in README.md runs as it's shown" with scenarios {
+  with_tool(() => {
+    write_file("s.txt", hamlet)
+    expect run_command("pack s.txt --out s.map") == CommandResult {
+      stdout: heading + """
+        Amina's field,3030.7272990,3030.4501760,-0.2771230,3.0307270
+        Bo's orchard,2576.1219095,2576.0071680,-0.1147415,0.5000000
+        Well,18.6090455,18.5794560,-0.0295895,0.1860900
+
+        """,
+      stderr: "packed 3 parcels with 9 corners into 95 bytes\n",
+    }
+
+    expect run_command("unpack s.map").stdout == """
+      corner 1 500000.000 4100000.000 fixed
+      corner 2 500062.464 4100001.344
+      corner 3 500060.928 4100048.256
+      corner 4 499998.720 4100050.944
+      corner 5 500020.224 4100020.224
+      corner 6 500023.040 4100026.624
+      corner 7 500026.368 4100020.992
+      corner 8 500118.528 4100004.864
+      corner 9 500121.472 4100046.336
+      parcel Amina's field: 1 2 3 4
+      hole 5 6 7
+      parcel Bo's orchard: 2 8 9 3
+      parcel Well: 5 7 6
+
+      """
+  })
+}
 
 test "with no shift allowed, the map is the survey" with scenarios {
   with_tool(() => {
@@ -50,6 +84,17 @@ test "--tolerance is the allowance of each parcel that has none of its own" with
   with_tool(() => {
     lines = run_command("pack in -o map {option}").stdout.lines()
     expect lines.map(line => "{line.cut_last(',').1 else ""}") == ["allowed_m2", west, "0.5000000"]
+  })
+}
+
+test "the statement escapes names, and mixes allowances in m2 and percent" with scenarios {
+  with_tool(() => {
+    write_file("s", "{six_corners}parcel =West: a b c d\nparcel Ito, east: b e f c\nallow 0.05%\n")
+    expect run_command("pack s -o map --tolerance 2.5m2 --max-shift 0").stdout == heading + """
+      "'=West",1200.0000000,1200.0000000,0.0000000,2.5000000
+      "Ito, east",1200.0000000,1200.0000000,0.0000000,0.6000000
+
+      """
   })
 }
 
@@ -139,6 +184,13 @@ test "a name can't swallow a parcel's corners" with scenarios {
   })
 }
 
+test "a comment after a parcel is reported before its line's other faults" with scenarios {
+  with_tool(() => {
+    write_file("s", "{six_corners}parcel West: a b c d # was: a b z\n")
+    expect run_command("pack s -o map") == refusal(1, ["s:7: a comment needs a line of its own"])
+  })
+}
+
 test "other names can have colons" with scenarios {
   with_tool(() => {
     write_file("s", "{six_corners}parcel Berga 1:23: a b c d\nparcel Block: b side: b e f c\n")
@@ -160,6 +212,15 @@ test "a monument that's on a boundary has to be listed there" with scenarios {
     expect run_command("pack twice -o map")
       == refusal(1, ["twice: corners stone and post are in the same place"])
     expect read_file("map") == old_map
+  })
+}
+
+test "of several monuments that no parcel lists, the one at fault is named" with scenarios {
+  with_tool(() => {
+    monuments = "corner post 10 10 fixed\ncorner stone 20 0 fixed\n"
+    write_file("s", "{six_corners}{monuments}parcel West: a b c d\n")
+    expect run_command("pack s -o map")
+      == refusal(1, ["s: corner stone lies on side a-b of parcel West, so list it there too"])
   })
 }
 

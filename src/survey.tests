@@ -99,6 +99,15 @@ test "a name can't have two corners after a colon" {
     and mistake.message.contains("a colon and then two corners")
 }
 
+test "a parcel's line with several faults gets the message for the first in this order" {
+  (line, message) = each(
+    ("parcel x\u{7}: a b c # was: a b z", "a comment needs a line of its own"),
+    ("parcel x\u{7}: a b c // was: a b z", "a parcel needs a name, with no control characters"),
+    ("parcel x: a b c // was: a b z", "no earlier line gives corner z"),
+  )
+  expect parse(corners + line) fails Mistake(mistake) and mistake.message == message
+}
+
 test "a damaged survey is read or refused, without a panic" (position: u16, byte: u8?) {
   var bytes = copy "{corners}parcel x: a b c d\nhole p q r\nallow 1m2\n".bytes
   index = Int(position) % bytes.size
