@@ -3,7 +3,8 @@
 import ./geojson { Drawing, Feature, Flaw }
 import ./geometry { Meters, Point, turn }
 import ./layout
-import ./plan { Corner, Parcel, Plan, Ring, Side, is_name, ring_area }
+import ./parcel_name
+import ./plan { Corner, Parcel, Plan, Ring, Side, ring_area }
 import ./survey { Survey }
 
 // Returns a line for each flaw of each feature, in the file's order.
@@ -32,16 +33,13 @@ fn describe_feature(feature: Feature) -> Text {
 }
 
 fn name_fault(name: Str, corner_count: Size) -> Text? {
-  if not is_name(name) { return "a name can't have control characters" }
-  if survey.has_comment_after_corners(name, word => is_corner_number(word, corner_count)) {
-    return "in a survey, this name would be taken for a parcel with a comment after it"
+  match try parcel_name.find_fault(name, word => is_corner_number(word, corner_count)) {
+    :unprintable | :comment_after_corners(false) => "a name can't have control characters"
+    :comment_after_corners(true) =>
+      "in a survey, this name would be taken for a parcel with a comment after it"
+    :corners_after_colon =>
+      "in a survey, the two numbers after this name's colon would be taken for corners"
   }
-
-  if survey.has_corners_after_colon(name, word => is_corner_number(word, corner_count)) {
-    return "in a survey, the two numbers after this name's colon would be taken for corners"
-  }
-
-  none
 }
 
 fn is_corner_number(word: Str, corner_count: Size) -> Bool {

@@ -2,7 +2,8 @@
 part proofs/survey
 
 import ./geometry { Area, Coordinate, Meters, Point }
-import ./plan { Corner, Parcel, Plan, Ring, is_name, ring_area }
+import ./parcel_name
+import ./plan { Corner, Parcel, Plan, Ring, ring_area }
 import ./tolerance { Tolerance }
 import ./wording { Sheet, sheet_of, states_corner, states_parcels, states_ring, states_survey }
 
@@ -111,18 +112,21 @@ fn Reader.read_parcel(edit self, text: Str) fails Mistake {
   }
 
   (label, some(corners)) = text.cut_last(':') else fail @mistake("expected parcel NAME: CORNERS")
-  if has_comment_after_corners(label, word => @corner_by_name.has(word)) {
+  name = label.trim()
+  name_fault = parcel_name.find_fault(name, word => @corner_by_name.has(word))
+  if name_fault is some(:comment_after_corners(_)) {
     fail @mistake("a comment needs a line of its own")
   }
 
-  name = label.trim()
-  if not is_name(name) {
+  if name_fault is some(:unprintable) {
     fail @mistake("a parcel needs a name, with no control characters")
   }
 
   if not @parcel_names.add(name) { fail @mistake("there's already a parcel {name}") }
   outline = @ring(corners, is_hole: false)
-  if has_corners_after_colon(name, word => @corner_by_name.has(word)) {
+
+  // The last of the name's faults is only reported if the line has no other.
+  if name_fault is not none {
     fail @mistake(
       "this parcel's name has a colon and then two corners, so the line may have a comment "
         + "or a second parcel on it"
@@ -132,39 +136,6 @@ fn Reader.read_parcel(edit self, text: Str) fails Mistake {
   @last_parcel_area = ring_area(@corners, outline)
   @parcels.push(Parcel { name, rings: [outline] })
   @tolerances.push(none)
-}
-
-// A name may have colons and #, so the last colon of a parcel's line might be in a comment. It's
-// taken to be if the text before some # is already a whole parcel.
-pub fn has_comment_after_corners(label: Str, is_corner: fn(Str) -> Bool) -> Bool {
-  for at, byte in label.bytes {
-    if byte != '#' { continue }
-    (_, some(listed)) = label[..at].cut_last(':') else continue
-    if listed.words().all(word => is_corner(word)) and listed.words().count() >= 3 { return true }
-  }
-
-  false
-}
-
-// Whether some colon's next two words are corners, as they are if a parcel's own line has run on to
-// a later colon. Two are enough, since its third corner may be stuck to what follows.
-pub fn has_corners_after_colon(name: Str, is_corner: fn(Str) -> Bool) -> Bool {
-  if not name.has(':') { return false }
-
-  // No corner's name has a colon, so only a word's last colon can have a corner after it.
-  words = name.words().list()
-  for i, word in words {
-    (_, some(rest)) = word.cut_last(':') else continue
-    (first, second) = if rest.is_empty() {
-      (words.get(i + 1) else continue, words.get(i + 2) else continue)
-    } else {
-      (rest, words.get(i + 1) else continue)
-    }
-
-    if is_corner(first) and is_corner(second) { return true }
-  }
-
-  false
 }
 
 fn Reader.read_hole(edit self, text: Str) fails Mistake {
