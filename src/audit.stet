@@ -77,7 +77,7 @@ fn keeps_monuments(survey: Survey, decoded: Plan) -> Bool {
     monuments_keep_their_land(survey, decoded)
   }
 
-  monuments = survey.unlisted()
+  monuments = survey.unused_monuments
   (layout.locate(decoded, monuments) == layout.locate(survey.plan, monuments)) catch _ { false }
 }
 

@@ -5,7 +5,6 @@ import ./geometry { Meters, Point, turn }
 import ./layout
 import ./parcel_name
 import ./plan { Corner, Parcel, Plan, Ring, Side, ring_area }
-import ./survey { Survey }
 
 // Returns a line for each flaw of each feature, in the file's order.
 pub fn of_features(drawing: Drawing, corner_count: Size) -> List<Text> {
@@ -109,13 +108,12 @@ pub fn of_ring(corners: [Corner], ring: Ring) -> Text? {
   "a ring collapses to no area near {start}"
 }
 
-// Words a fault that `pack` would find in this survey.
-pub fn describe(fault: layout.Fault, surveyed: Survey) -> Text {
-  plan = surveyed.plan
-  corners = plan.corners + surveyed.unlisted()
+// Words a fault that `pack` would find in the survey that has this plan.
+pub fn describe(fault: layout.Fault, plan: Plan) -> Text {
+  corners = plan.corners
   match fault {
-    :same_position(corner, _) => "two corners are both at {position(corners[corner].at)}"
-    :on_side(corner, side) => "{describe_corner(plan, corner)} at {position(corners[corner].at)} "
+    :same_position(mark, _) => "two corners are both at {position(place_of(mark, plan))}"
+    :on_side(mark, side) => "{describe_mark(mark, plan)} at {position(place_of(mark, plan))} "
       + "lies on a side of parcel {plan.parcels[side.parcel].name}, and can't be joined to it"
     :crossing(first, second) => describe_pair(plan, first.parcel, "crosses", second.parcel)
       + " near {position(crossing(corners, first, second))}"
@@ -126,9 +124,17 @@ pub fn describe(fault: layout.Fault, surveyed: Survey) -> Text {
   }
 }
 
-fn describe_corner(plan: Plan, corner: Size) -> Text {
+fn place_of(mark: layout.Mark, plan: Plan) -> Point {
+  match mark {
+    :corner(corner) => plan.corners[corner].at
+    :monument(monument) => monument.at
+  }
+}
+
+fn describe_mark(mark: layout.Mark, plan: Plan) -> Text {
+  :corner(corner) = mark else return "the monument"
   owner = plan.parcels.first_where(parcel => parcel.rings.any(ring => ring.has(corner)))
-    else return "the monument"
+    else panic("a survey's plan only has the corners that parcels list")
 
   "the corner of parcel {owner.name}"
 }

@@ -52,7 +52,7 @@ pub fn to_survey(drawing: Drawing, rules: Rules) -> Imported fails Refusal {
   // The text is read back as `pack` will read it, and put through the same checks.
   surveyed = survey.parse(text) catch mistake { fail Refusal { reasons: [mistake.message] } }
   if packing.find_fault(surveyed) is some(fault) {
-    fail Refusal { reasons: [faults.describe(fault, surveyed)] }
+    fail Refusal { reasons: [faults.describe(fault, surveyed.plan)] }
   }
 
   Imported { text, joined, changes }

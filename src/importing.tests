@@ -177,7 +177,7 @@ fn model_area(plan: Plan, parcel: Parcel) -> i128 {
 fn expect_no_harm(drawn: Plan, snap: Int, text: Str) {
   printed = survey.parse(text)
   _ = packing.pack(printed, Limits { tolerance: :percent(0.1), max_shift: 500 })
-  monuments = printed.plan.corners.filter(corner => corner.is_fixed) + printed.unlisted()
+  monuments = printed.plan.corners_with(printed.unused_monuments).filter(corner => corner.is_fixed)
   expect Set.of(monuments) == Set.of(drawn.corners.filter(corner => corner.is_fixed))
   expect printed.plan.parcels.size == drawn.parcels.size
 

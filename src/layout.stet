@@ -9,19 +9,23 @@ import ./geometry {
   Places, Point, are_opposite, crosses, inner_meeting, meeting_is_on_both_lines, segments_cross,
   triangle_area, turn,
 }
-import ./plan { Corner, Plan, Ring, Side, all_sides, ring_sides, sides_before }
+import ./plan { Corner, Monument, Plan, Ring, Side, all_sides, ring_sides, sides_before }
 import ./soundness {
   Spot, east, has_all_its_corners, has_clear_corners, has_no_overlap, is_between, is_land_of,
   is_listed_contact, is_on_boundary, spot_at, meets_only_at_corners, position, runs_east_under,
   sides_have_length, touch_at, winding_number, winding_of,
 }
 
+// Its numbers are always indexes into the plan's own corners and parcels.
 pub type Fault =
-  | same_position(first: Size, second: Size)
-  | on_side(corner: Size, side: Side)
+  | same_position(first: Mark, second: Mark)
+  | on_side(mark: Mark, side: Side)
   | crossing(first: Side, second: Side)
   | overlap(first: Size, second: Size, near: Size)
   | stray_hole(parcel: Size, near: Size)
+
+// Something that needs a place of its own. Only `locate` reports a monument.
+pub type Mark = corner(Size) | monument(Monument)
 
 // A side, with its ends in the order that the sweep meets them.
 type Span { start: Point, end: Point, side: Side, has_parcel_above: Bool } where start < end
@@ -39,8 +43,8 @@ pub fn find_fault(plan: Plan) -> Fault? {
 }
 
 // Returns the parcel that each monument is in, if any, for a plan that's sound. It fails if one is
-// on a boundary, or two are in one place. The fault numbers them after the plan's corners.
-pub fn locate(plan: Plan, monuments: [Corner]) -> List<Size?> fails Fault {
+// on a boundary, or two are in one place.
+pub fn locate(plan: Plan, monuments: [Monument]) -> List<Size?> fails Fault {
   claim if succeeds { result.size == monuments.size }
   claim if succeeds and has_all_its_corners(plan) {
     every i, monument in monuments {
@@ -49,11 +53,28 @@ pub fn locate(plan: Plan, monuments: [Corner]) -> List<Size?> fails Fault {
   }
 
   if monuments.is_empty() { return [] }
-  marked = Plan { corners: plan.corners + monuments, parcels: plan.parcels }
+  marked = Plan { corners: plan.corners_with(monuments), parcels: plan.parcels }
   var owners = List<Size?>()
-  if examine(marked, edit owners) is some(fault) { fail fault }
+  if examine(marked, edit owners) is some(fault) {
+    fail match fault {
+      :same_position(:corner(first), :corner(second)) =>
+        Fault.same_position(mark_for(first, plan, monuments), mark_for(second, plan, monuments))
+      :on_side(:corner(corner), side) => :on_side(mark_for(corner, plan, monuments), side)
+      else => fault  // The other faults are between sides, so no monument is part of them.
+    }
+  }
+
   proof if has_all_its_corners(plan) { added_corners_change_no_land(plan, marked) }
   owners.split_off(plan.corners.size)
+}
+
+// What stands at this index of `plan.corners_with(monuments)`.
+fn mark_for(index: Size, plan: Plan, monuments: [Monument]) -> Mark {
+  if index < plan.corners.size {
+    :corner(index)
+  } else {
+    :monument(monuments[index - plan.corners.size])
+  }
 }
 
 // If there's no fault, `owners` gets the parcel that each corner is in. That only means something
@@ -74,7 +95,7 @@ fn examine(plan: Plan, edit owners: List<Size?>) -> Fault? {
   order.sort_by_int(i => plan.corners[i].at.x)
   for i in 1..order.size {
     if plan.corners[order[i - 1]].at == plan.corners[order[i]].at {
-      return :same_position(order[i - 1], order[i])
+      return :same_position(:corner(order[i - 1]), :corner(order[i]))
     }
   }
 
@@ -90,9 +111,9 @@ fn examine(plan: Plan, edit owners: List<Size?>) -> Fault? {
 // nothing.
 pub spec fn Fault.is_real(self, plan: Plan) -> Bool {
   match self {
-    :same_position(first, second) =>
+    :same_position(:corner(first), :corner(second)) =>
       first != second and position(plan, first) == position(plan, second)
-    :on_side(corner, side) => all_sides(plan).has(side)
+    :on_side(:corner(corner), side) => all_sides(plan).has(side)
       and is_between(position(plan, corner), position(plan, side.from), position(plan, side.to))
     :crossing(first, second) => all_sides(plan).has(first)
       and all_sides(plan).has(second)
@@ -102,6 +123,7 @@ pub spec fn Fault.is_real(self, plan: Plan) -> Bool {
         position(plan, second.from),
         position(plan, second.to),
       )
+    :same_position(_, _) | :on_side(_, _) => false  // A plan by itself has no unused monuments.
     :overlap(_, _, _) | :stray_hole(_, _) => true
   }
 }
@@ -218,7 +240,7 @@ fn sweep(plan: Plan, order: [Size], spans: [Span], edit owners: [Size?]) -> Faul
     while high < cut.size and turn(spans[cut[high]].start, spans[cut[high]].end, at) == 0 {
       invariant every j in low..high { spans[cut[j]].end == at and spans[cut[j]].side_of(at) == 0 }
 
-      if spans[cut[high]].end != at { return :on_side(corner, spans[cut[high]].side) }
+      if spans[cut[high]].end != at { return :on_side(:corner(corner), spans[cut[high]].side) }
       high += 1
     }
 
@@ -307,9 +329,9 @@ fn resize_range(edit items: List<Int>, low: Int, high: Int, size: Int) {
 pub fn Fault.describe(self, plan: Plan, corner_names: [Text]) -> Text {
   match self {
     :same_position(first, second) =>
-      "corners {corner_names[first]} and {corner_names[second]} are in the same place"
-    :on_side(corner, side) =>
-      "corner {corner_names[corner]} lies on {describe_side(side, plan, corner_names)}, "
+      "corners {first.name(corner_names)} and {second.name(corner_names)} are in the same place"
+    :on_side(mark, side) =>
+      "corner {mark.name(corner_names)} lies on {describe_side(side, plan, corner_names)}, "
         + "so list it there too"
     :crossing(first, second) => "{describe_side(first, plan, corner_names)} crosses "
       + describe_side(second, plan, corner_names)
@@ -319,6 +341,13 @@ pub fn Fault.describe(self, plan: Plan, corner_names: [Text]) -> Text {
     :stray_hole(parcel, near) =>
       "near corner {corner_names[near]}, a hole in parcel {plan.parcels[parcel].name} "
         + "isn't surrounded by that parcel"
+  }
+}
+
+fn Mark.name(self, corner_names: [Text]) -> Text {
+  match self {
+    :corner(corner) => corner_names[corner]
+    :monument(monument) => monument.name
   }
 }
 

@@ -63,11 +63,28 @@ test "the sweep agrees with trying every pair" (seed: u32) {
 test "a monument is found in a parcel, in a hole, on an island or outside" {
   plan =
     survey.parse(lattice() + "parcel a: 00 50 55 05\nhole 11 41 44 14\nparcel b: 22 32 23").plan
-  monuments = [(500, 500), (1500, 1500), (2100, 2100), (5001, 0)].map(((x, y)) => Corner {
+  monuments = [(500, 500), (1500, 1500), (2100, 2100), (5001, 0)].map(((x, y)) => Monument {
+    name: "",
     at: Point { x, y },
   })
 
   expect locate(plan, monuments[..]) == [0, none, 1, none]
+}
+
+test "a fault gives a monument itself, and a corner by its index in the plan" {
+  plan = survey.parse(lattice() + "parcel a: 00 50 05").plan
+  (free, twin, at_corner, on_side) = (
+    Monument { name: "free", at: Point { x: 1000, y: 1000 } },
+    Monument { name: "twin", at: Point { x: 1000, y: 1000 } },
+    Monument { name: "at corner", at: Point { x: 0, y: 5000 } },
+    Monument { name: "on side", at: Point { x: 2000, y: 0 } },
+  )
+  (second, expected) = each(
+    (twin, Fault.same_position(:monument(free), :monument(twin))),
+    (at_corner, Fault.same_position(:corner(2), :monument(at_corner))),
+    (on_side, Fault.on_side(:monument(on_side), Side { from: 0, to: 1, parcel: 0 })),
+  )
+  expect locate(plan, [free, second]) fails Fault(fault) and fault == expected
 }
 
 // On so small a tangle, many of the points are in line with a corner.
@@ -75,7 +92,7 @@ test "locating every free point agrees with trying every side" (seed: u32) {
   plan = village_helpers.tangle(12, seed).plan
   points = List.filled_by(14 * 14, i => Point { x: i / 14 - 7, y: i % 14 - 7 })
   free = points.filter(point => not model.is_on_boundary(plan, point))
-  for i, owner in locate(plan, free.map(at => Corner { at })) {
+  for i, owner in locate(plan, free.map(at => Monument { name: "", at })) {
     names: List<Text> = if owner is some(parcel) { [plan.parcels[parcel].name] } else { [] }
     expect names == model.parcels_at(plan, free[i])
   }

@@ -226,7 +226,7 @@ fn pack(file: cli.File, options: PackOptions) {
   } else {
     packing.pack(surveyed, limits)
   }) catch fault {
-    fail Failure.bad_input("{file.text()}: {packing.describe(fault, surveyed)}")
+    fail Failure.bad_input("{file.text()}: {fault.describe(surveyed.plan, surveyed.corner_names)}")
   }
 
   // A large survey takes a while, and a file may have been put there since.

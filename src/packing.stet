@@ -90,22 +90,13 @@ pub fn find_fault(survey: Survey) -> layout.Fault? {
   layout.find_fault(survey.plan) else find_touched_monument(survey)
 }
 
-// The fault numbers the unused monuments after the plan's corners.
 fn find_touched_monument(survey: Survey) -> layout.Fault? {
   claim if result is none and has_all_its_corners(survey.plan) {
     every monument in survey.unused_monuments { not is_on_boundary(survey.plan, monument.at) }
   }
 
-  _ = layout.locate(survey.plan, survey.unlisted()) catch fault { return fault }
+  _ = layout.locate(survey.plan, survey.unused_monuments) catch fault { return fault }
   none
-}
-
-// Says what's wrong, for a fault that `pack` found in this survey.
-pub fn describe(fault: layout.Fault, survey: Survey) -> Text {
-  fault.describe(
-    survey.plan,
-    survey.corner_names + survey.unused_monuments.map(unused => unused.name),
-  )
 }
 
 fn round(survey: Survey, limits: Limits) -> Plan {
@@ -114,7 +105,7 @@ fn round(survey: Survey, limits: Limits) -> Plan {
     limits.tolerance_of(survey, i).allowed_error(area)
   })
 
-  rounding.round(survey.plan, survey.unlisted(), allowed_errors, limits.max_shift)
+  rounding.round(survey.plan, survey.unused_monuments, allowed_errors, limits.max_shift)
 }
 
 // Returns the statement as CSV, with exact areas.

@@ -13,6 +13,14 @@ pub data Parcel { name: Text, rings: List<Ring> }
 
 pub data Plan { corners: List<Corner>, parcels: List<Parcel> }
 
+// A monument that no parcel lists, and so isn't in the plan. One that's listed is a fixed corner.
+pub data Monument { name: Text, at: Point }
+
+// Returns the plan's corners, and then a fixed one for each monument.
+pub fn Plan.corners_with(self, monuments: [Monument]) -> List<Corner> {
+  @corners + monuments.map(monument => Corner { at: monument.at, is_fixed: true })
+}
+
 // One edge of one parcel, which lies on its left. Two neighbors each have a side along the
 // boundary that they share.
 pub data Side { from: Size, to: Size, parcel: Size }

@@ -6,16 +6,15 @@
 // needs no geometry at all. For the same reason, no side can pass over a monument.
 import ./corner_tree { Segment, Tree }
 import ./geometry { Distance }
-import ./plan { Corner, Plan, Side }
+import ./plan { Monument, Plan, Side }
 
 // Gaps are measured in floats. Coordinates are exact there, and a gap is off by under 0.002 mm even
 // at the ends of their range. This is taken off each gap, so that the error is on the safe side.
 const float_margin = 0.01
 
-// Returns each corner's reach, which is 0 for a fixed monument. `unlisted` has the monuments that
-// aren't in the plan.
-pub fn reaches(plan: Plan, unlisted: [Corner], max_shift: Distance) -> List<Distance> {
-  corners = plan.corners + unlisted
+// Returns the reach of each of the plan's corners, which is 0 for a fixed one.
+pub fn reaches(plan: Plan, monuments: [Monument], max_shift: Distance) -> List<Distance> {
+  corners = plan.corners_with(monuments)
   var reach: List<Distance> = corners.map(corner => if corner.is_fixed { 0 } else { max_shift })
   sides = plan.sides()
 

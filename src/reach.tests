@@ -26,7 +26,7 @@ test "so does a monument that isn't in the plan" {
     corner stone 50 0.2 fixed
     parcel south: a c b
     """)
-  expect reaches(read.plan, read.unlisted(), 500) == [99, 500, 99]
+  expect reaches(read.plan, read.unused_monuments, 500) == [99, 500, 99]
 }
 
 // Whether the corner is more than `gap` from the side, in exact integers.

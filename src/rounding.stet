@@ -15,7 +15,7 @@ import ./grid {
   Candidates, Level, PerCandidate, candidate_count, level_of, max_level, per_candidate,
 }
 import ./ledger { Ledger, Lever }
-import ./plan { Corner, Parcel, Plan, next_in, previous_in }
+import ./plan { Corner, Monument, Parcel, Plan, next_in, previous_in }
 import ./reach { reaches }
 
 // These were tuned on generated villages. They affect the map's size and the time, but no promise.
@@ -36,9 +36,14 @@ type Search {
   levers: List<Lever> = [],  // Those of the corner that's being moved.
 }
 
-// The plan's layout has to be sound. No boundary is moved onto or past an `unlisted` monument.
-pub fn round(plan: Plan, unlisted: [Corner], allowed_errors: [Area], max_shift: Distance) -> Plan {
-  reach = reaches(plan, unlisted, max_shift)
+// The plan's layout has to be sound. No boundary is moved onto or past any of the monuments.
+pub fn round(
+  plan: Plan,
+  monuments: [Monument],
+  allowed_errors: [Area],
+  max_shift: Distance,
+) -> Plan {
+  reach = reaches(plan, monuments, max_shift)
   var search = Search {
     parcels: plan.parcels,
     freedoms: List.filled_by(reach.size, i => Freedom {

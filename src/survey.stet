@@ -3,7 +3,7 @@ part proofs/survey
 
 import ./geometry { Area, Coordinate, Meters, Point }
 import ./parcel_name
-import ./plan { Corner, Parcel, Plan, Ring, ring_area }
+import ./plan { Corner, Monument, Parcel, Plan, Ring, ring_area }
 import ./tolerance { Tolerance }
 import ./wording { Sheet, sheet_of, states_corner, states_parcels, states_ring, states_survey }
 
@@ -15,12 +15,6 @@ pub data Survey {
   unused_corners: Size,
   unused_monuments: List<Monument>,  // They aren't in the plan, but have to stay on their land.
 } where tolerances.size == plan.parcels.size
-
-pub data Monument { name: Text, at: Point }
-
-pub fn Survey.unlisted(self) -> List<Corner> {
-  @unused_monuments.map(monument => Corner { at: monument.at, is_fixed: true })
-}
 
 pub data Mistake { line: Int, message: Text }
 

@@ -2,7 +2,7 @@
 import random
 import ./geometry { Meters, Point }
 import ./model
-import ./plan { Corner }
+import ./plan { Corner, Monument }
 import ./survey { Survey }
 
 // Returns size by size fields about `spacing` millimeters wide, far from the origin, with a
@@ -94,7 +94,7 @@ pub fn pegged(span: Int, seed: Int) -> Survey {
 
   read = survey.parse(survey.format(plan)) catch _ { panic("these rings are well formed") }
   unused_monuments = tangled.unused_monuments.map(monument => {
-    survey.Monument { ..monument, at: Point { x: 5 * monument.at.x, y: 5 * monument.at.y } }
+    Monument { ..monument, at: Point { x: 5 * monument.at.x, y: 5 * monument.at.y } }
   })
 
   Survey { ..read, tolerances: tangled.tolerances, unused_monuments }
