@@ -181,10 +181,3 @@ spec fn allow_line(allowance: Allowance?) -> [u8] {
   own = allowance else return []
   "allow ".bytes + own.written.bytes + "\n".bytes
 }
-
-pub fn Imported.summary(self) -> Text {
-  parcels = @joined.parcels.size.with_noun("parcel", "parcels")
-  corners = @joined.corners.size.with_noun("corner", "corners")
-  changed = @changes.count(change => change != 0).with_noun("area", "areas")
-  "imported {parcels} with {corners}, and joining changed {changed}"
-}

@@ -10,6 +10,8 @@ import ./packed
 import ./packing
 import ./plan { Corner }
 import ./soundness { is_on_boundary, is_on_same_land }
+import ./statement
+import ./summary
 import ./survey
 import ./thinning { thin }
 import ./tolerance { Tolerance }
@@ -123,7 +125,7 @@ fn import_geojson(file: cli.File, options: ImportOptions) {
   }
 
   print(imported.text)
-  io.print_error(imported.summary())
+  io.print_error(summary.of_import(imported))
 }
 
 fn pack(file: cli.File, options: PackOptions) {
@@ -200,7 +202,7 @@ fn pack(file: cli.File, options: PackOptions) {
   }
 
   // The statement is printed after the map is saved, and has the true figures for those very bytes.
-  claim before packing.statement(parcels, accounts) {
+  claim before statement.format(parcels, accounts) {
     any survey.parse(_) returned surveyed {
       parcels == surveyed.plan.parcels and any io.save(_, saved, _) returned _ {
         packed.decode(saved) returns decoded
@@ -210,7 +212,7 @@ fn pack(file: cli.File, options: PackOptions) {
   }
 
   claim if succeeds {
-    any packing.statement(_, _) returned text { io.printed() == text }
+    any statement.format(_, _) returned text { io.printed() == text }
   }
 
   bytes = read(file)
@@ -234,8 +236,8 @@ fn pack(file: cli.File, options: PackOptions) {
 
   // The map is saved first, so that there's never a statement for a map that doesn't exist.
   io.save(options.out.path(), map.bytes) catch e { fail Failure.write_failed("{e}") }
-  print(packing.statement(surveyed.plan.parcels, map.accounts))
-  io.print_error(summary(surveyed, map))
+  print(statement.format(surveyed.plan.parcels, map.accounts))
+  io.print_error(summary.of_pack(surveyed, map))
 }
 
 // Fails if saving at `out` would destroy a file that isn't a map.
@@ -260,24 +262,6 @@ fn may_replace(path: Path) -> Bool {
 
 fn cannot_replace(problem: Str) -> Failure {
   :cannot_start("{problem}, and --out only replaces a map")
-}
-
-fn summary(surveyed: survey.Survey, map: packing.PackedMap) -> Text {
-  parcels = surveyed.plan.parcels.size.with_noun("parcel", "parcels")
-  corners = map.corner_count.with_noun("corner", "corners")
-  var text = "packed {parcels} with {corners} into {map.bytes.size.with_noun("byte", "bytes")}"
-  if surveyed.unused_corners > 0 {
-    text.add(
-      ", and left out {surveyed.unused_corners.with_noun("unused corner", "unused corners")}"
-    )
-  }
-
-  pegs = surveyed.plan.corners.size - map.corner_count
-  if pegs > 0 {
-    text.add(", and thinned out {pegs.with_noun("corner", "corners")}")
-  }
-
-  text
 }
 
 fn unpack(file: cli.File, options: UnpackOptions) {

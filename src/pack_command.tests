@@ -5,6 +5,7 @@ import ./geometry { Meters, Point }
 import ./main { heading, old_map, plot, refusal, two_fields, with_tool }
 import ./model
 import ./packing
+import ./statement
 import ./survey
 import ./tolerance { Tolerance }
 import ./village_helpers
@@ -126,7 +127,7 @@ test "the map and the statement are those for the options that were given" (
     surveyed = survey.parse(two_fields)
     map = packing.pack(surveyed, Limits { tolerance, max_shift })
     expect read_file_bytes("map") == map.bytes
-    expect run.stdout == packing.statement(surveyed.plan.parcels, map.accounts)
+    expect run.stdout == statement.format(surveyed.plan.parcels, map.accounts)
   })
 }
 
