@@ -36,7 +36,7 @@ pub fn audit(survey: Survey, limits: Limits, decoded: Plan) -> List<Account> fai
       and layout.find_fault(decoded) is none
       and keeps_monuments(survey, decoded))
   claim if succeeds and meets_only_at_corners(survey.plan) and has_all_its_corners(survey.plan) {
-    keeps_promises(survey, limits, decoded)
+    matches_corner_for_corner(survey, limits, decoded)
   } by {
     neighbors_are_kept(survey.plan, decoded)
   }
@@ -81,7 +81,9 @@ fn keeps_monuments(survey: Survey, decoded: Plan) -> Bool {
   (layout.locate(decoded, monuments) == layout.locate(survey.plan, monuments)) catch _ { false }
 }
 
-pub spec fn keeps_promises(survey: Survey, limits: Limits, decoded: Plan) -> Bool {
+// The promises to the survey that a map was drawn from, whose every corner it lists. A thinned map
+// keeps these to the thinned survey.
+pub spec fn matches_corner_for_corner(survey: Survey, limits: Limits, decoded: Plan) -> Bool {
   keeps_limits(survey, limits, decoded)
     and meets_only_at_corners(decoded)
     and has_no_overlap(decoded)
@@ -89,8 +91,9 @@ pub spec fn keeps_promises(survey: Survey, limits: Limits, decoded: Plan) -> Boo
     and monuments_keep_their_land(survey, decoded)
 }
 
-// The promises that don't depend on which corners the map lists, and so hold for a thinned one too.
-pub spec fn keeps_promises_to_owners(survey: Survey, limits: Limits, decoded: Plan) -> Bool {
+// The promises that don't depend on which corners the map lists. A thinned map keeps these to the
+// whole survey too.
+pub spec fn matches_parcel_for_parcel(survey: Survey, limits: Limits, decoded: Plan) -> Bool {
   decoded.parcels.size == survey.plan.parcels.size
     and (every i in 0..decoded.parcels.size {
       decoded.parcels[i].name == survey.plan.parcels[i].name

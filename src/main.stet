@@ -2,7 +2,7 @@
 import cli
 import io
 import system
-import ./audit { Limits, keeps_promises, keeps_promises_to_owners, states_areas }
+import ./audit { Limits, matches_corner_for_corner, matches_parcel_for_parcel, states_areas }
 import ./geojson
 import ./geometry { Meters }
 import ./importing
@@ -134,12 +134,12 @@ fn pack(file: cli.File, options: PackOptions) {
     path == options.out.path() and any io.read(from, _) returned contents {
       from == file.path() and any survey.parse(text) returned surveyed {
         text.bytes == contents
-          and keeps_promises(
+          and matches_corner_for_corner(
             options.asked_survey(surveyed),
             options.asked_limits(),
             packed.decode(saved),
           )
-          and keeps_promises_to_owners(surveyed, options.asked_limits(), packed.decode(saved))
+          and matches_parcel_for_parcel(surveyed, options.asked_limits(), packed.decode(saved))
       }
     }
   }

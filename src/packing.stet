@@ -1,5 +1,7 @@
 // Turns a survey into a packed map, with an account of each parcel's area.
-import ./audit { Account, Limits, keeps_promises, keeps_promises_to_owners, states_areas }
+import ./audit {
+  Account, Limits, matches_corner_for_corner, matches_parcel_for_parcel, states_areas,
+}
 import ./layout
 import ./packed
 import ./plan { Plan, parcel_area }
@@ -20,9 +22,12 @@ pub fn pack(survey: Survey, limits: Limits) -> PackedMap fails layout.Fault {
     every monument in survey.unused_monuments { not is_on_boundary(survey.plan, monument.at) }
   }
 
-  claim if succeeds { keeps_promises(survey, limits, packed.decode(result.bytes)) }
   claim if succeeds {
-    keeps_promises_to_owners(survey, limits, packed.decode(result.bytes))
+    matches_corner_for_corner(survey, limits, packed.decode(result.bytes))
+  }
+
+  claim if succeeds {
+    matches_parcel_for_parcel(survey, limits, packed.decode(result.bytes))
   }
 
   claim if succeeds { layout.find_fault(packed.decode(result.bytes)) is none }
@@ -57,11 +62,11 @@ pub fn pack(survey: Survey, limits: Limits) -> PackedMap fails layout.Fault {
 pub fn pack_thinned(survey: Survey, limits: Limits) -> PackedMap fails layout.Fault {
   claim fails == (find_fault(survey) is not none)
   claim if succeeds {
-    keeps_promises(thin(survey), limits, packed.decode(result.bytes))
+    matches_corner_for_corner(thin(survey), limits, packed.decode(result.bytes))
   }
 
   claim if succeeds {
-    keeps_promises_to_owners(survey, limits, packed.decode(result.bytes))
+    matches_parcel_for_parcel(survey, limits, packed.decode(result.bytes))
   } by {
     same_shapes_have_same_neighbors(survey.plan, thin(survey).plan)
   }
