@@ -3,9 +3,9 @@ import ./faults
 import ./geojson { Allowance, Drawing }
 import ./geometry { Area, in_square_meters, square_meters }
 import ./joining { Snap, keeps_positions }
-import ./packing
 import ./plan { Corner, Parcel, Plan, Ring, ring_area, shoelace }
 import ./survey
+import ./survey_check { reason_to_refuse }
 import ./tolerance { Tolerance }
 
 pub data Rules {
@@ -21,7 +21,7 @@ pub data Refusal { reasons: List<Text> }
 
 pub fn to_survey(drawing: Drawing, rules: Rules) -> Imported fails Refusal {
   claim if succeeds {
-    survey.parse(result.text) returns read and packing.find_fault(read) is none
+    survey.parse(result.text) returns read and reason_to_refuse(read) is none
   }
 
   claim if succeeds { drawing.flaws.is_empty() }
@@ -51,7 +51,7 @@ pub fn to_survey(drawing: Drawing, rules: Rules) -> Imported fails Refusal {
 
   // The text is read back as `pack` will read it, and put through the same checks.
   surveyed = survey.parse(text) catch mistake { fail Refusal { reasons: [mistake.message] } }
-  if packing.find_fault(surveyed) is some(fault) {
+  if reason_to_refuse(surveyed) is some(fault) {
     fail Refusal { reasons: [faults.describe(fault, surveyed.plan)] }
   }
 

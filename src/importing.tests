@@ -5,6 +5,7 @@ import ./geojson
 import ./joining_model
 import ./model
 import ./packed
+import ./packing
 import ./plan { Ring }
 import ./tolerance { SixPlaces }
 import ./village_helpers

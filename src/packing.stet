@@ -6,43 +6,21 @@ import ./layout
 import ./packed
 import ./plan { Plan, parcel_area }
 import ./rounding
-import ./soundness { has_all_its_corners, is_on_boundary, same_shapes_have_same_neighbors }
+import ./soundness { is_on_boundary, same_shapes_have_same_neighbors }
 import ./survey { Survey }
+import ./survey_check { reason_to_refuse }
 import ./thinning { thin }
 
 pub data PackedMap { bytes: List<u8>, accounts: List<Account>, corner_count: Size }
 
-// Fails if the survey's own layout isn't sound, or a boundary touches a monument without listing
-// it.
+// Every survey that passes its check gets a map.
 pub fn pack(survey: Survey, limits: Limits) -> PackedMap fails layout.Fault {
-  claim fails
-    == (layout.find_fault(survey.plan) is not none or find_touched_monument(survey) is not none)
-  claim fails == (find_fault(survey) is not none)
+  claim fails == (reason_to_refuse(survey) is not none)
   claim if succeeds {
-    every monument in survey.unused_monuments { not is_on_boundary(survey.plan, monument.at) }
+    is_good_map(result, packed.decode(result.bytes), survey, survey, limits)
   }
 
-  claim if succeeds {
-    matches_corner_for_corner(survey, limits, packed.decode(result.bytes))
-  }
-
-  claim if succeeds {
-    matches_parcel_for_parcel(survey, limits, packed.decode(result.bytes))
-  }
-
-  claim if succeeds { layout.find_fault(packed.decode(result.bytes)) is none }
-  claim if succeeds {
-    states_areas(result.accounts, survey, limits, packed.decode(result.bytes))
-  }
-
-  // No reader of the statement finds a change that's larger than the allowance printed beside it.
-  claim if succeeds {
-    every account in result.accounts {
-      -account.allowed_error <= account.decoded - account.surveyed <= account.allowed_error
-    }
-  }
-
-  if find_fault(survey) is some(fault) { fail fault }
+  if reason_to_refuse(survey) is some(fault) { fail fault }
   rounded = packed.encode(round(survey, limits))
   exact = packed.encode(survey.plan)
   is_rounded = rounded.size < exact.size
@@ -60,46 +38,40 @@ pub fn pack(survey: Survey, limits: Limits) -> PackedMap fails layout.Fault {
 
 // Packs the survey without its pegs. It fails just as `pack` does with them.
 pub fn pack_thinned(survey: Survey, limits: Limits) -> PackedMap fails layout.Fault {
-  claim fails == (find_fault(survey) is not none)
+  claim fails == (reason_to_refuse(survey) is not none)
   claim if succeeds {
-    matches_corner_for_corner(thin(survey), limits, packed.decode(result.bytes))
-  }
-
-  claim if succeeds {
-    matches_parcel_for_parcel(survey, limits, packed.decode(result.bytes))
+    is_good_map(result, packed.decode(result.bytes), survey, thin(survey), limits)
   } by {
     same_shapes_have_same_neighbors(survey.plan, thin(survey).plan)
   }
 
-  claim if succeeds {
-    states_areas(result.accounts, survey, limits, packed.decode(result.bytes))
-  }
-
-  claim if succeeds {
-    every monument in survey.unused_monuments { not is_on_boundary(survey.plan, monument.at) }
-  }
-
-  claim if succeeds {
-    exact = thin(survey).plan
-    packed.decode(result.bytes) == exact or result.bytes.size < packed.encode(exact).size
-  }
-
-  if find_fault(survey) is some(fault) { fail fault }
+  if reason_to_refuse(survey) is some(fault) { fail fault }
   pack(thin(survey), limits) catch fault { panic("thinning spoiled the layout: {fault}") }
 }
 
-// Returns why `pack` would refuse this survey, if it would.
-pub fn find_fault(survey: Survey) -> layout.Fault? {
-  layout.find_fault(survey.plan) else find_touched_monument(survey)
+// All that's promised of a map whose bytes decode to this plan. It's drawn from `source`, which is
+// either the survey itself or the survey without its pegs.
+spec fn is_good_map(
+  map: PackedMap,
+  decoded: Plan,
+  survey: Survey,
+  source: Survey,
+  limits: Limits,
+) -> Bool {
+  matches_corner_for_corner(source, limits, decoded)
+    and matches_parcel_for_parcel(survey, limits, decoded)
+    and layout.find_fault(decoded) is none
+    and (decoded == source.plan or map.bytes.size < packed.encode(source.plan).size)
+    and (every monument in survey.unused_monuments { not is_on_boundary(survey.plan, monument.at) })
+    and states_areas(map.accounts, survey, limits, decoded)
+    and shows_no_excess(map.accounts)
 }
 
-fn find_touched_monument(survey: Survey) -> layout.Fault? {
-  claim if result is none and has_all_its_corners(survey.plan) {
-    every monument in survey.unused_monuments { not is_on_boundary(survey.plan, monument.at) }
+// No reader of the statement finds a change that's larger than the allowance printed beside it.
+spec fn shows_no_excess(accounts: [Account]) -> Bool {
+  every account in accounts {
+    -account.allowed_error <= account.decoded - account.surveyed <= account.allowed_error
   }
-
-  _ = layout.locate(survey.plan, survey.unused_monuments) catch fault { return fault }
-  none
 }
 
 fn round(survey: Survey, limits: Limits) -> Plan {
