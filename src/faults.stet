@@ -47,7 +47,7 @@ fn is_corner_number(word: Str, corner_count: Size) -> Bool {
 
 // Says why a drawing can't be taken to be in true meters, if it can't.
 pub fn of_units(drawing: Drawing) -> Text? {
-  claim (result is none) == seems_in_meters(drawing)
+  claim (result is none) == could_be_in_utm(drawing)
 
   if looks_like_degrees(drawing.plan.corners) {
     return "it seems to be in degrees, so project it to meters, or add --meters if it isn't"
@@ -56,16 +56,16 @@ pub fn of_units(drawing: Drawing) -> Text? {
   advice = "so project it to UTM, or add --meters if it's on another grid in true meters. "
     + "Web Mercator and feet give wrong areas"
   for projection in drawing.projections {
-    name = projection else return "its crs doesn't name exactly one projection, {advice}"
+    :named(name) = projection else return "its crs doesn't name exactly one projection, {advice}"
     if not is_utm_zone(name) { return "its crs \"{name}\" isn't a UTM zone, {advice}" }
   }
 
   none
 }
 
-pub spec fn seems_in_meters(drawing: Drawing) -> Bool {
+pub spec fn could_be_in_utm(drawing: Drawing) -> Bool {
   not looks_like_degrees(drawing.plan.corners)
-    and every projection in drawing.projections { projection is some(name) and is_utm_zone(name) }
+    and every projection in drawing.projections { projection is :named(name) and is_utm_zone(name) }
 }
 
 fn is_utm_zone(name: Str) -> Bool {

@@ -12,8 +12,11 @@ pub data Drawing {
   plan: Plan = Plan { corners: [], parcels: [] },
   origins: List<Origin> = [],  // There's one for each parcel.
   flaws: List<Flaw> = [],
-  projections: Set<Text?> = Set(),  // Each crs's name, or none if it doesn't give exactly one.
+  projections: Set<Projection> = Set(),  // It's empty if the file has no crs, or only null ones.
 }
+
+// What one crs says. It's unclear if it doesn't give exactly one name.
+pub type Projection = named(Text) | unclear
 
 // The allowance is this parcel's portion of its feature's.
 pub data Origin { feature: Feature, allowance: Allowance? }
@@ -67,7 +70,7 @@ fn Drawing.read_crs(edit self, object: json.Node) {
     none
   }
 
-  @projections.add(name)
+  @projections.add(if name is some(given) { :named(given) } else { :unclear })
 }
 
 // This goes on past a flaw where it can, so that one run finds as many as possible.

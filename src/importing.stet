@@ -11,7 +11,7 @@ import ./tolerance { Tolerance }
 pub data Rules {
   snap: Snap,
   tolerance: Tolerance,  // For the parcels that have none of their own.
-  is_in_meters: Bool,    // Whether the user has said so.
+  trusts_units: Bool,    // The user has vouched for them, so they aren't judged.
 }
 
 // `changes` has how much area each parcel gained by joining.
@@ -25,7 +25,7 @@ pub fn to_survey(drawing: Drawing, rules: Rules) -> Imported fails Refusal {
   }
 
   claim if succeeds { drawing.flaws.is_empty() }
-  claim if succeeds { rules.is_in_meters or faults.seems_in_meters(drawing) }
+  claim if succeeds { rules.trusts_units or faults.could_be_in_utm(drawing) }
   claim if succeeds { keeps_positions(drawing.plan, result.joined, rules.snap) }
   claim if succeeds {
     keeps_areas(drawing, result.joined, rules.tolerance, result.changes)
@@ -34,11 +34,11 @@ pub fn to_survey(drawing: Drawing, rules: Rules) -> Imported fails Refusal {
   claim if succeeds { result.text == write(result.joined, result.changes, drawing) }
 
   // Joining is slow if the snap spans much of the drawing, as it does in degrees.
-  claim before joining.join(_, _) { rules.is_in_meters or faults.seems_in_meters(drawing) }
+  claim before joining.join(_, _) { rules.trusts_units or faults.could_be_in_utm(drawing) }
 
   // Whether a name can be used depends on how many corners there are. Without joining, each
   // distinct position counts as one.
-  if not rules.is_in_meters and faults.of_units(drawing) is some(wrong_units) {
+  if not rules.trusts_units and faults.of_units(drawing) is some(wrong_units) {
     positions = Set.of(drawing.plan.corners.map(corner => corner.at))
     fail Refusal { reasons: feature_faults(drawing, positions.size) + [wrong_units] }
   }

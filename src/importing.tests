@@ -17,9 +17,9 @@ fn attempt(
   drawing: Drawing,
   snap: Snap = 10,
   tolerance: Tolerance = :percent(0.1),
-  is_in_meters: Bool = true,
+  trusts_units: Bool = true,
 ) -> Outcome {
-  imported = to_survey(drawing, Rules { snap, tolerance, is_in_meters }) catch refusal {
+  imported = to_survey(drawing, Rules { snap, tolerance, trusts_units }) catch refusal {
     return :refused(refusal.reasons)
   }
 
@@ -99,8 +99,8 @@ fn expect_trust(crs: Str, is_trusted: Bool) {
   ]
   in_utm = inner.map(file => with_crs(named_crs("EPSG:32737"), file))
   for file in inner + in_utm + [with_crs(crs, collection([plot, point]))] {
-    expect (attempt(drawing_in(file), is_in_meters: false) is :accepted(_)) == is_trusted
-    expect attempt(drawing_in(file), is_in_meters: true) is :accepted(_)
+    expect (attempt(drawing_in(file), trusts_units: false) is :accepted(_)) == is_trusted
+    expect attempt(drawing_in(file), trusts_units: true) is :accepted(_)
   }
 }
 
@@ -160,7 +160,7 @@ test "a crs that doesn't give just one name gets no survey, unless it's null" {
 
   // This is only a property that's called crs.
   plot = shape(`"name":"A","crs":` + mercator, "Polygon", "[{far_triangle}]")
-  expect attempt(drawing_in(collection([plot])), is_in_meters: false) is :accepted(_)
+  expect attempt(drawing_in(collection([plot])), trusts_units: false) is :accepted(_)
 }
 
 // Returns a parcel's area by the model, whichever way its rings run.
@@ -297,7 +297,7 @@ test "neither joining nor rounding changes a whole holding by more than its allo
   }
 
   drawing = drawing_in(collection(holding(allowance, 1 + rng.below(7), edit rng)))
-  surveyed = match attempt(drawing, tolerance: :percent(100), is_in_meters: false) {
+  surveyed = match attempt(drawing, tolerance: :percent(100), trusts_units: false) {
     :accepted(text) => survey.parse(text)
     :refused(reasons) => {
       expect reasons.all(reason => reason.contains("joining would change its area"))

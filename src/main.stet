@@ -95,7 +95,7 @@ fn import_geojson(file: cli.File, options: ImportOptions) {
       text == checked.text
         and asked.snap == options.snap.units
         and asked.tolerance == options.tolerance
-        and asked.is_in_meters == options.meters
+        and asked.trusts_units == options.meters
         and any geojson.read(source, property) returned found {
           found == drawing and property == options.name and any io.read(from, _) returned contents {
             from == file.path() and contents == source
@@ -117,7 +117,7 @@ fn import_geojson(file: cli.File, options: ImportOptions) {
   rules = importing.Rules {
     snap: options.snap.units,
     tolerance: options.tolerance,
-    is_in_meters: options.meters,
+    trusts_units: options.meters,
   }
 
   imported = importing.to_survey(drawing, rules) catch refusal {
