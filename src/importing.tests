@@ -2,11 +2,12 @@ import random
 import ./audit { Limits }
 import ./feature_helpers { collection, monument, named_crs, polygon, shape, with_crs }
 import ./geojson
+import ./import_messages
 import ./joining_model
 import ./model
 import ./packed
 import ./packing
-import ./plan { Ring }
+import ./plan { Parcel, Ring }
 import ./tolerance { SixPlaces }
 import ./village_helpers
 
@@ -20,7 +21,7 @@ fn attempt(
   trusts_units: Bool = true,
 ) -> Outcome {
   imported = to_survey(drawing, Rules { snap, tolerance, trusts_units }) catch refusal {
-    return :refused(refusal.reasons)
+    return :refused(refusal.reasons.map(reason => import_messages.describe(reason)))
   }
 
   :accepted(imported.text)

@@ -5,6 +5,7 @@ import system
 import ./audit { Limits, matches_corner_for_corner, matches_parcel_for_parcel, states_areas }
 import ./geojson
 import ./geometry { Meters }
+import ./import_messages
 import ./importing
 import ./packed
 import ./packing
@@ -121,7 +122,9 @@ fn import_geojson(file: cli.File, options: ImportOptions) {
   }
 
   imported = importing.to_survey(drawing, rules) catch refusal {
-    fail Failure.bad_features(refusal.reasons.map(reason => "{file.text()}: {reason}"))
+    fail Failure.bad_features(
+      refusal.reasons.map(reason => "{file.text()}: {import_messages.describe(reason)}")
+    )
   }
 
   print(imported.text)
