@@ -36,16 +36,7 @@ pub fn to_survey(drawing: Drawing, rules: Rules) -> Imported fails Refusal {
   // Joining is slow if the snap spans much of the drawing, as it does in degrees.
   claim before joining.join(_, _) { rules.trusts_units or could_be_in_utm(drawing) }
 
-  // Whether a name can be used depends on how many corners there are. Without joining, each
-  // distinct position counts as one.
-  if not rules.trusts_units and units_fault(drawing) is some(wrong_units) {
-    positions = Set.of(drawing.plan.corners.map(corner => corner.at))
-    fail Refusal { reasons: feature_faults(drawing, positions.size) + [:units(wrong_units)] }
-  }
-
-  joined = joining.join(drawing.plan, rules.snap)
-  reasons = feature_faults(drawing, joined.corners.size)
-  if not reasons.is_empty() { fail Refusal { reasons } }
+  joined = join_checked(drawing, rules)
   changes = check_parcels(drawing, joined, rules.tolerance)
   text = write(joined, changes, drawing)
 
@@ -56,6 +47,20 @@ pub fn to_survey(drawing: Drawing, rules: Rules) -> Imported fails Refusal {
   }
 
   Imported { text, joined, changes }
+}
+
+// Joins the drawing, or fails with all that's wrong with its features and its units.
+fn join_checked(drawing: Drawing, rules: Rules) -> Plan fails Refusal {
+  wrong_units = if rules.trusts_units { none } else { units_fault(drawing) }
+  joined: Plan? = if wrong_units is none { joining.join(drawing.plan, rules.snap) } else { none }
+
+  // Without joining, each distinct position counts as a corner.
+  corner_count =
+    joined?.corners.size else Set.of(drawing.plan.corners.map(corner => corner.at)).size
+  var reasons = feature_faults(drawing, corner_count)
+  if wrong_units is some(fault) { reasons.push(:units(fault)) }
+  if not reasons.is_empty() { fail Refusal { reasons } }
+  joined else panic("only wrong units keep a drawing from being joined")
 }
 
 fn write(joined: Plan, changes: [Area], drawing: Drawing) -> Text {
