@@ -86,7 +86,11 @@ spec fn PackOptions.asked_survey(self, surveyed: survey.Survey) -> survey.Survey
 }
 
 // The ways that a run can fail. Each one holds what to tell the user.
-type Failure = bad_input(Text) | bad_features(List<Text>) | cannot_start(Text) | write_failed(Text)
+type Failure = bad_input(List<Text>) | cannot_start(Text) | write_failed(Text)
+
+fn bad_file(file: cli.File, problems: [Text]) -> Failure {
+  :bad_input(problems.map(problem => "{file.text()}: {problem}"))
+}
 
 fn import_geojson(file: cli.File, options: ImportOptions) {
   // All that's printed is the survey for this file and these options, once it has passed its
@@ -112,7 +116,7 @@ fn import_geojson(file: cli.File, options: ImportOptions) {
 
   bytes = read(file)
   drawing = geojson.read(bytes, options.name) catch problem {
-    fail Failure.bad_input("{file.text()}: {problem.reason}")
+    fail bad_file(file, [problem.reason])
   }
 
   rules = importing.Rules {
@@ -122,9 +126,7 @@ fn import_geojson(file: cli.File, options: ImportOptions) {
   }
 
   imported = importing.to_survey(drawing, rules) catch refusal {
-    fail Failure.bad_features(
-      refusal.reasons.map(reason => "{file.text()}: {import_messages.describe(reason)}")
-    )
+    fail bad_file(file, refusal.reasons.map(reason => import_messages.describe(reason)))
   }
 
   print(imported.text)
@@ -220,9 +222,9 @@ fn pack(file: cli.File, options: PackOptions) {
 
   bytes = read(file)
   check_out(file, options.out)
-  text = bytes.utf8() else fail Failure.bad_input("{file.text()}: it isn't UTF-8 text")
+  text = bytes.utf8() else fail bad_file(file, ["it isn't UTF-8 text"])
   surveyed = survey.parse(text) catch mistake {
-    fail Failure.bad_input("{file.text()}:{mistake.line}: {mistake.message}")
+    fail Failure.bad_input(["{file.text()}:{mistake.line}: {mistake.message}"])
   }
 
   limits = Limits { tolerance: options.tolerance, max_shift: options.max_shift.units }
@@ -231,7 +233,7 @@ fn pack(file: cli.File, options: PackOptions) {
   } else {
     packing.pack(surveyed, limits)
   }) catch fault {
-    fail Failure.bad_input("{file.text()}: {fault.describe(surveyed.plan, surveyed.corner_names)}")
+    fail bad_file(file, [fault.describe(surveyed.plan, surveyed.corner_names)])
   }
 
   // A large survey takes a while, and a file may have been put there since.
@@ -269,9 +271,7 @@ fn cannot_replace(problem: Str) -> Failure {
 
 fn unpack(file: cli.File, options: UnpackOptions) {
   bytes = read(file)
-  plan = packed.decode(bytes) catch damage {
-    fail Failure.bad_input("{file.text()}: {damage.message}")
-  }
+  plan = packed.decode(bytes) catch damage { fail bad_file(file, [damage.message]) }
 
   print(if options.geojson { geojson.format(plan) } else { survey.format(plan) })
 }
@@ -303,8 +303,7 @@ fn main() -> u8 {
   options = cli.read<Options>("parcel-rounder") catch e { return cli.report(e) }
   run(options.command) catch failure {
     return match failure {
-      :bad_input(message) => report_error(1, message)
-      :bad_features(messages) => {
+      :bad_input(messages) => {
         for message in messages { _ = report_error(1, message) }
         1
       }
