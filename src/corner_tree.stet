@@ -67,7 +67,7 @@ fn Tree.add_node(edit self, start: Int, end: Int, reach: [Distance]) {
   (half_width, half_height) = (F64(high.x - low.x) / 2.0, F64(high.y - low.y) / 2.0)
   (x, y) = (F64(low.x) + half_width, F64(low.y) + half_height)
   @nodes.push(Node { x, y, half_width, half_height, longest_reach, start, end })
-  if end - start <= leaf_size { return }
+  if @nodes[index].is_leaf() { return }
 
   @items[start..end].sort_by_int(item => if half_width > half_height {
     item.at.x

@@ -41,6 +41,10 @@ fn limit_to_half(edit reach: Distance, gap: F64) {
 }
 
 // Shortens reaches until no corner under this node can meet the side.
+//
+// `Tree.each_near` won't do here. It goes by the corners' reaches alone, so it would miss a
+// monument that the side could be moved onto. This walk also goes by the reaches of the side's
+// ends, and reads them again at each node, so it narrows as they shrink.
 fn keep_apart(tree: Tree, index: Size, side: Side, segment: Segment, edit reach: [Distance]) {
   node = tree.nodes[index]
   safe_gap = F64(2 * max(node.longest_reach, max(reach[side.from], reach[side.to])) + 1)
